@@ -1,0 +1,24 @@
+# Notes
+
+## Open questions about the spec
+- **What are "the allowed bag weights"?** Taken as one range, from the label weight up to a maximum,
+  with both ends allowed. A line that packs several sizes passes the range of the bag that's next.
+- **Which of two tied combinations has "waited longest"?** Taken as the one with the oldest load,
+  then the second oldest, and so on. If one runs out of loads first, the other goes. Adding up the
+  waits would let several fresh loads go ahead of one that's about to thaw.
+- **How many hoppers can a ring have?** The spec gives no number, but the search can double in time
+  and memory with every two hoppers. More than 40 are refused, so that no call overruns a cycle.
+
+## Rules that must always hold
+1. No bag is under the label weight, or over the maximum.
+2. A hopper that's out of service is never opened.
+3. No other allowed combination would have given away less.
+4. When two tie, the dumplings that have waited longest go first.
+5. The library says that nothing fits only when nothing does, and then the gates stay shut.
+6. The excess that's reported is what the opened hoppers weigh, less the label weight.
+
+## Other rules
+- A hopper that reads zero or less is empty, and is never opened. An empty scale can drift below
+  zero, and that mustn't stop the line.
+- Among combinations that tie on both weight and waits, any may be picked, but the same input always
+  gives the same answer.
