@@ -1,2 +1,33 @@
 // Chooses which hoppers of frozen dumplings to open, so that a bag reaches its weight with the
 // least giveaway.
+
+import ./hopper { Hopper, max_hoppers }
+import ./search
+
+// A bag may weigh from `label_mg` to `max_mg` milligrams, including both.
+pub data BagLimits { label_mg: i32, max_mg: i32 }
+
+pub data Bag {
+  // The hoppers to open. Bit i stands for hopper i.
+  gates: u64,
+  // How far over the label weight the bag should be, in milligrams.
+  excess_mg: i32,
+}
+
+// Why the gates have to stay shut.
+pub type NoBag =
+  // No combination of the hoppers in service makes an allowed weight.
+  | nothing_fits
+  // The label weight isn't above zero, or is above the maximum.
+  | bad_limits
+  // There are more than `max_hoppers`.
+  | too_many_hoppers
+
+// Chooses the hoppers that fill a bag with the least giveaway.
+export fn pick(ring: [Hopper], limits: BagLimits) -> Bag fails NoBag {
+  if ring.size > max_hoppers { fail :too_many_hoppers }
+  if not 0 < limits.label_mg <= limits.max_mg { fail :bad_limits }
+
+  best = search.best_between(ring, limits.label_mg, limits.max_mg) else fail :nothing_fits
+  Bag { gates: best.gates, excess_mg: i32(best.weight - limits.label_mg) }
+}

@@ -9,6 +9,38 @@ fn Combination.plus(self, other: Combination) -> Combination {
   Combination { gates: @gates | other.gates, weight: @weight + other.weight }
 }
 
+// Returns the lightest combination of ready hoppers whose weight is in min_weight..=max_weight.
+pub fn best_between(ring: [Hopper], min_weight: i32, max_weight: i32) -> Combination? {
+  require ring.size <= max_hoppers, 0 < min_weight <= max_weight
+
+  middle = ring.size / 2
+  lefts = combinations(ring, 0, middle, max_weight)
+  rights = combinations(ring, middle, ring.size, max_weight)
+  best_pair(lefts, rights, min_weight, max_weight)
+}
+
+// Pairs each left with the lightest right that brings it up to `min_weight`. A heavier left needs
+// a lighter right, so one pass up the lefts and down the rights is enough.
+fn best_pair(
+  lefts: [Combination],
+  rights: [Combination],
+  min_weight: i32,
+  max_weight: i32,
+) -> Combination? {
+  var best: Combination? = none, lightest = rights.size
+  for left in lefts {
+    while lightest > 0 and left.weight + rights[lightest - 1].weight >= min_weight { lightest -= 1 }
+    if lightest == rights.size { continue }
+
+    pair = left.plus(rights[lightest])
+    if pair.weight > max_weight { continue }
+    if best is some(so_far) and so_far.weight <= pair.weight { continue }
+    best = pair
+  }
+
+  best
+}
+
 // Lists each weight up to `max_weight` that the hoppers in from..to can make, lightest first, with
 // one combination that makes it. The first is the empty combination.
 fn combinations(ring: [Hopper], from: Size, to: Size, max_weight: i32) -> List<Combination> {
