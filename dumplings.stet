@@ -23,7 +23,8 @@ pub type NoBag =
   // There are more than `max_hoppers`.
   | too_many_hoppers
 
-// Chooses the hoppers that fill a bag with the least giveaway.
+// Chooses the hoppers that fill a bag with the least giveaway. If several combinations tie, it
+// takes the one with the oldest load, then the second oldest, and so on.
 export fn pick(ring: [Hopper], limits: BagLimits) -> Bag fails NoBag {
   if ring.size > max_hoppers { fail :too_many_hoppers }
   if not 0 < limits.label_mg <= limits.max_mg { fail :bad_limits }

@@ -19,6 +19,39 @@ test "a bag may weigh exactly the label or the maximum, and nothing beyond them"
   expect pick(ring_of([250, each(249, 271)]), between(500, 520)) fails :nothing_fits
 }
 
+// Tries every rotation of the ring, so that no tie is settled by position.
+fn expect_waits_opened(ring: [Hopper], waits: [u32]) {
+  turn = each(0..ring.size)
+  turned = ring[turn..] + ring[..turn]
+  expect oldest_first(opened(turned, pick(turned, between(500, 520)).gates)) == waits
+}
+
+test "in a tie, one old load goes before several that add up to a longer wait" {
+  expect_waits_opened([load(100, 9), load(400, 0), load(250, 8), load(250, 8)], [9, 0])
+}
+
+test "if the oldest loads tie too, the second oldest decides" {
+  expect_waits_opened([load(100, 9), load(400, 1), load(200, 9), load(300, 2)], [9, 2])
+}
+
+test "two of the oldest loads go before one" {
+  ring = [load(100, 9), load(400, 9), load(150, 9), load(170, 8), load(180, 8)]
+  expect_waits_opened(ring, [9, 9])
+}
+
+test "if one combination runs out of loads first, the other goes" {
+  expect_waits_opened([load(500, 9), load(200, 9), load(300, 0)], [9, 0])
+}
+
+test "no wait is long enough to excuse more giveaway" {
+  expect_waits_opened([load(501, u32.max_value()), load(500, 0)], [0])
+}
+
+test "the oldest loads go first in a full ring where every wait differs" {
+  ring = List.filled_by(40, index => load(100, u32(index * 7 % 40)))
+  expect_waits_opened(ring, [39, 38, 37, 36, 35])
+}
+
 test "a hopper that's out of service stays shut, even if it would make a perfect bag" {
   var ring = ring_of([500, 510])
   ring[0].is_in_service = false
@@ -67,6 +100,10 @@ fn opened(ring: [Hopper], gates: u64) -> List<Hopper> {
 
 fn total(hoppers: [Hopper]) -> Int { hoppers.sum(one => Int(one.weight_mg)) }
 
+fn oldest_first(hoppers: [Hopper]) -> List<u32> {
+  hoppers.map(one => one.waited_ms).sorted().reversed()
+}
+
 fn allowed_gates(ring: [Hopper], limits: BagLimits) -> List<u64> {
   List.filled_by(1 << ring.size, gates => u64(gates)).filter(gates => {
     hoppers = opened(ring, gates)
@@ -89,6 +126,7 @@ fn expect_as_model(ring: [Hopper], limits: BagLimits) {
   for gates in allowed {
     other = opened(ring, gates)
     expect total(chosen) <= total(other)
+    if total(chosen) == total(other) { expect oldest_first(chosen) >= oldest_first(other) }
   }
 }
 

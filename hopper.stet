@@ -12,3 +12,12 @@ pub data Hopper {
 }
 
 pub fn Hopper.is_ready(self) -> Bool { @is_in_service and @weight_mg > 0 }
+
+// Scores a load so that adding up scores compares combinations by their oldest load, then by their
+// second oldest, and so on. Loads that have waited equally long score the same, and each scores
+// more than all the fresher ones together.
+pub fn urgency(ring: [Hopper], waited_ms: u32) -> Int {
+  require ring.size <= max_hoppers
+
+  1 << ring.count(other => other.waited_ms < waited_ms)
+}

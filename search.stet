@@ -1,15 +1,24 @@
 // Searches combinations of hoppers by meeting in the middle.
 
-import ./hopper { Hopper, max_hoppers }
+import ./hopper { Hopper, max_hoppers, urgency }
 
 // Some hoppers, and what they hold together. Bit i of `gates` stands for hopper i.
-pub data Combination { gates: u64 = 0, weight: Int = 0 }
+pub data Combination { gates: u64 = 0, weight: Int = 0, urgency: Int = 0 }
 
 fn Combination.plus(self, other: Combination) -> Combination {
-  Combination { gates: @gates | other.gates, weight: @weight + other.weight }
+  Combination {
+    gates: @gates | other.gates,
+    weight: @weight + other.weight,
+    urgency: @urgency + other.urgency,
+  }
 }
 
-// Returns the lightest combination of ready hoppers whose weight is in min_weight..=max_weight.
+fn Combination.beats(self, other: Combination) -> Bool {
+  @weight < other.weight or (@weight == other.weight and @urgency > other.urgency)
+}
+
+// Returns the lightest combination of ready hoppers whose weight is in min_weight..=max_weight,
+// and the most urgent of those that tie.
 pub fn best_between(ring: [Hopper], min_weight: i32, max_weight: i32) -> Combination? {
   require ring.size <= max_hoppers, 0 < min_weight <= max_weight
 
@@ -34,7 +43,7 @@ fn best_pair(
 
     pair = left.plus(rights[lightest])
     if pair.weight > max_weight { continue }
-    if best is some(so_far) and so_far.weight <= pair.weight { continue }
+    if best is some(so_far) and not pair.beats(so_far) { continue }
     best = pair
   }
 
@@ -42,14 +51,19 @@ fn best_pair(
 }
 
 // Lists each weight up to `max_weight` that the hoppers in from..to can make, lightest first, with
-// one combination that makes it. The first is the empty combination.
+// the most urgent combination that makes it. The first is the empty combination.
 fn combinations(ring: [Hopper], from: Size, to: Size, max_weight: i32) -> List<Combination> {
   require from <= to <= ring.size <= max_hoppers, max_weight >= 0
 
   var found: List<Combination> = [Combination {}]
   for index in from..to {
     if ring[index].is_ready() {
-      load = Combination { gates: u64(1) << index, weight: ring[index].weight_mg }
+      load = Combination {
+        gates: u64(1) << index,
+        weight: ring[index].weight_mg,
+        urgency: urgency(ring, ring[index].waited_ms),
+      }
+
       found = with_and_without(found, load, max_weight)
     }
   }
@@ -72,7 +86,7 @@ fn with_and_without(found: [Combination], load: Combination, max_weight: i32) ->
     }
 
     if next < found.size and found[next].weight == heavier.weight {
-      merged.push(found[next])
+      merged.push(if heavier.beats(found[next]) { heavier } else { found[next] })
       next += 1
     } else {
       merged.push(heavier)
