@@ -1,0 +1,93 @@
+// Tests the built library from C.
+#include <stdio.h>
+#include <stdlib.h>
+#include <time.h>
+#include "dumplings.h"
+#include "expect.h"
+
+static dumplings_BagOrNoBag pick(const dumplings_Hopper *ring, size_t size, int32_t label_mg,
+                                 int32_t max_mg) {
+  dumplings_BagLimits limits = {.label_mg = label_mg, .max_mg = max_mg};
+  return dumplings_pick((dumplings_HopperSlice){ring, size}, &limits);
+}
+
+static bool is_bag(dumplings_BagOrNoBag answer, uint64_t gates, int32_t excess_mg) {
+  return answer.kind == dumplings_BagOrNoBag_ok && answer.ok.gates == gates &&
+         answer.ok.excess_mg == excess_mg;
+}
+
+static bool is_refusal(dumplings_BagOrNoBag answer, dumplings_NoBag why) {
+  return answer.kind == dumplings_BagOrNoBag_failed && answer.failed == why;
+}
+
+static dumplings_Hopper load(int32_t weight_mg, uint32_t waited_ms) {
+  return (dumplings_Hopper){.weight_mg = weight_mg, .waited_ms = waited_ms, .is_in_service = true};
+}
+
+static int64_t weight_of(const dumplings_Hopper *ring, uint64_t gates) {
+  int64_t total = 0;
+  for (; gates; gates &= gates - 1) total += ring[__builtin_ctzll(gates)].weight_mg;
+  return total;
+}
+
+static void test_each_kind_of_answer(void) {
+  dumplings_Hopper ring[dumplings_max_hoppers + 1] = {load(250, 0), load(253, 0), load(253, 9)};
+  EXPECT(is_bag(pick(ring, 3, 500, 520), 1 << 0 | 1 << 2, 3));
+  ring[2].is_in_service = false;
+  EXPECT(is_bag(pick(ring, 3, 500, 520), 1 << 0 | 1 << 1, 3));
+  EXPECT(is_refusal(pick(ring, 3, 500, 502), dumplings_NoBag_nothing_fits));
+  EXPECT(is_refusal(pick(NULL, 0, 500, 520), dumplings_NoBag_nothing_fits));
+  EXPECT(is_refusal(pick(ring, 3, 520, 500), dumplings_NoBag_bad_limits));
+  EXPECT(is_refusal(pick(ring, dumplings_max_hoppers + 1, 500, 520),
+                    dumplings_NoBag_too_many_hoppers));
+}
+
+// The weights are spread so widely that an exact bag is rare.
+static void test_against_every_combination(void) {
+  enum { SIZE = 19, LABEL_MG = 50000000 };
+  for (int round = 0; round < 20; round++) {
+    dumplings_Hopper ring[SIZE];
+    for (int i = 0; i < SIZE; i++) ring[i] = load(1 + rand() % 20000000, 0);
+
+    int64_t least = INT64_MAX;
+    for (uint64_t gates = 0; gates < 1 << SIZE; gates++) {
+      int64_t weight = weight_of(ring, gates);
+      if (weight >= LABEL_MG && weight < least) least = weight;
+    }
+
+    dumplings_BagOrNoBag answer = pick(ring, SIZE, LABEL_MG, INT32_MAX);
+    EXPECT(answer.kind == dumplings_BagOrNoBag_ok && answer.ok.excess_mg == least - LABEL_MG);
+    EXPECT(weight_of(ring, answer.ok.gates) == least);
+  }
+}
+
+// The search has the most to do when every combination in each half has its own weight, and none
+// is over the maximum. Half of this ring's hoppers make an exact bag.
+static void test_the_largest_search(void) {
+  dumplings_Hopper ring[dumplings_max_hoppers];
+  for (int i = 0; i < dumplings_max_hoppers; i++) {
+    ring[i] = load((1 + rand() % 80) << 20 | 1 << i % 20, (uint32_t)i);
+  }
+  dumplings_HopperSlice all = {ring, dumplings_max_hoppers};
+  dumplings_BagLimits limits = {(int32_t)weight_of(ring, 0x5555555555), INT32_MAX};
+  dumplings_BagOrNoBag answer;
+
+  dumplings_Heap heap = {.limit = 80 << 20};
+  clock_t start = clock();
+  EXPECT(dumplings_try_pick(&heap, all, &limits, &answer) == dumplings_RETURNED);
+  printf("The largest search took %.0f ms.\n", 1000.0 * (clock() - start) / CLOCKS_PER_SEC);
+  EXPECT(answer.kind == dumplings_BagOrNoBag_ok && answer.ok.excess_mg == 0);
+  EXPECT(weight_of(ring, answer.ok.gates) == limits.label_mg);
+  dumplings_free_heap(&heap);
+
+  // A lack of memory is reported as that, and not as a ring in which nothing fits.
+  dumplings_Heap small = {.limit = 1 << 20};
+  EXPECT(dumplings_try_pick(&small, all, &limits, &answer) == dumplings_OUT_OF_MEMORY);
+  dumplings_free_heap(&small);
+}
+
+int main(void) {
+  test_each_kind_of_answer();
+  test_against_every_combination();
+  test_the_largest_search();
+}
