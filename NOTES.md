@@ -22,3 +22,5 @@
   zero, and that mustn't stop the line.
 - Among combinations that tie on both weight and waits, any may be picked, but the same input always
   gives the same answer.
+- The simulated scales round down to 0.1 g, so a bag is never lighter than its readings. The maximum
+  applies to the readings, and the true weight may pass it by that rounding.

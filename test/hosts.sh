@@ -11,3 +11,6 @@ compile() {
 
 compile -o dist/pick_test hosts/c/pick_test.c
 dist/pick_test
+
+compile -o dist/controller_test hosts/c/controller_test.c hosts/c/controller.c hosts/c/line.c
+dist/controller_test

@@ -1,0 +1,56 @@
+// Tests the controller and the library together, on the simulated line.
+#include <string.h>
+#include "controller.h"
+#include "expect.h"
+
+static const dumplings_BagLimits usual_limits = {.label_mg = 500000, .max_mg = 510000};
+
+// Runs a cycle, and checks it by the true weights, which the library never sees.
+static void run_checked_cycle(Line *line, Shift *shift) {
+  Line line_before = *line;
+  Shift before = *shift;
+  EXPECT(run_cycle(line, shift) == NULL);
+
+  int64_t bag_mg = shift->packed_mg - before.packed_mg;
+  if (shift->bags == before.bags) {
+    EXPECT(bag_mg == 0 && shift->missed_cycles == before.missed_cycles + 1);
+  } else {
+    int64_t expected_mg =
+      shift->limits.label_mg + shift->expected_excess_mg - before.expected_excess_mg;
+    EXPECT(shift->limits.label_mg <= expected_mg && expected_mg <= shift->limits.max_mg);
+    EXPECT(expected_mg <= bag_mg && bag_mg < expected_mg + HOPPERS * SCALE_STEP_MG);
+  }
+
+  int64_t in_ring_mg = 0;
+  for (int i = 0; i < HOPPERS; i++) {
+    in_ring_mg += line->hoppers[i].weight_mg;
+    if (line_is_in_service(&line_before, i)) continue;
+    EXPECT(line->hoppers[i].weight_mg == line_before.hoppers[i].weight_mg);
+    EXPECT(line->hoppers[i].filled_at_ms == line_before.hoppers[i].filled_at_ms);
+  }
+  EXPECT(line->fed_mg == shift->packed_mg + in_ring_mg);
+}
+
+static void test_whole_shifts(void) {
+  enum { CYCLES = 8 * 3600000 / CYCLE_MS };
+  for (uint64_t seed = 1; seed <= 10; seed++) {
+    Line line = line_new(seed);
+    Shift shift = {.limits = usual_limits};
+    line_refill(&line);
+    for (int cycle = 0; cycle < CYCLES; cycle++) run_checked_cycle(&line, &shift);
+    EXPECT(shift.bags > 0);
+  }
+}
+
+static void test_bad_limits_stop_the_line(void) {
+  Line line = line_new(1);
+  Shift shift = {.limits = {.label_mg = 500000, .max_mg = 499999}};
+  line_refill(&line);
+  const char *problem = run_cycle(&line, &shift);
+  EXPECT(problem != NULL && strstr(problem, "label weight") != NULL && shift.packed_mg == 0);
+}
+
+int main(void) {
+  test_whole_shifts();
+  test_bad_limits_stop_the_line();
+}

@@ -1,0 +1,37 @@
+// The simulated hardware: a feeder, and a ring of hoppers that each have a scale and a gate.
+#pragma once
+#include <stdbool.h>
+#include <stdint.h>
+
+enum { HOPPERS = 14, CYCLE_MS = 1000, SCALE_STEP_MG = 100 };
+
+typedef struct {
+  int32_t weight_mg;  // The true weight, which the controller only sees through the scale.
+  int64_t filled_at_ms;
+  int64_t jammed_until_ms;
+} Hopper;
+
+typedef struct {
+  Hopper hoppers[HOPPERS];
+  int64_t now_ms;
+  int64_t fed_mg;  // All the food that has entered the ring.
+  int32_t typical_dumpling_mg;
+  uint64_t random_state;
+} Line;
+
+// Returns a line with empty hoppers. The same seed always makes the same dumplings and jams.
+Line line_new(uint64_t seed);
+
+bool line_is_in_service(const Line *line, int index);
+
+// A scale rounds down, so a bag never holds less than its readings add up to.
+int32_t line_read_scale(const Line *line, int index);
+
+// Drops a few dumplings into each empty hopper that's in service.
+void line_refill(Line *line);
+
+// Empties a hopper, and returns the true weight that fell.
+int32_t line_open_gate(Line *line, int index);
+
+// Lets a cycle's time pass, in which a hopper may jam.
+void line_wait_for_next_cycle(Line *line);
