@@ -24,3 +24,6 @@
   gives the same answer.
 - The simulated scales round down to 0.1 g, so a bag is never lighter than its readings. The maximum
   applies to the readings, and the true weight may pass it by that rounding.
+- When nothing fits, no gate opens over the bag. The controller adds a dumpling to the lightest
+  hopper, and on every third miss in a row it sends the oldest load down the reject chute instead.
+- The controller rejects a load that has waited over two minutes, once its hopper is in service.

@@ -1,10 +1,24 @@
 #include "controller.h"
 
+static int64_t waited_ms(const Line *line, int index) {
+  return line->now_ms - line->hoppers[index].filled_at_ms;
+}
+
+// Waiting only settles ties, so an awkward load could otherwise sit until it had thawed, and then
+// be packed. So could one in a hopper that's been jammed.
+static void reject_thawed(Line *line, Shift *shift) {
+  for (int i = 0; i < HOPPERS; i++) {
+    if (line_is_in_service(line, i) && waited_ms(line, i) > THAWED_AFTER_MS) {
+      shift->thawed_mg += line_open_gate(line, i);
+    }
+  }
+}
+
 static void read_ring(const Line *line, dumplings_Hopper ring[HOPPERS]) {
   for (int i = 0; i < HOPPERS; i++) {
     ring[i] = (dumplings_Hopper){
       .weight_mg = line_read_scale(line, i),
-      .waited_ms = (uint32_t)(line->now_ms - line->hoppers[i].filled_at_ms),
+      .waited_ms = (uint32_t)waited_ms(line, i),
       .is_in_service = line_is_in_service(line, i),
     };
   }
@@ -16,9 +30,32 @@ static void fill_bag(Line *line, Shift *shift, dumplings_Bag bag) {
   }
   shift->bags++;
   shift->expected_excess_mg += bag.excess_mg;
+  shift->misses_in_a_row = 0;
+}
+
+// The same loads would never fit, so something has to change. One more dumpling wastes nothing, so
+// that's tried first, and a load is only rejected once that has failed.
+static void recover(Line *line, Shift *shift, const dumplings_Hopper ring[HOPPERS]) {
+  shift->missed_cycles++;
+  shift->misses_in_a_row++;
+
+  int lightest = -1, oldest = -1;
+  for (int i = 0; i < HOPPERS; i++) {
+    if (!ring[i].is_in_service || ring[i].weight_mg <= 0) continue;
+    if (lightest < 0 || ring[i].weight_mg < ring[lightest].weight_mg) lightest = i;
+    if (oldest < 0 || ring[i].waited_ms > ring[oldest].waited_ms) oldest = i;
+  }
+  if (lightest < 0) return;
+
+  if (shift->misses_in_a_row % MISSES_BEFORE_REJECTING == 0) {
+    shift->cleared_mg += line_open_gate(line, oldest);
+  } else {
+    line_drop_dumpling(line, lightest);
+  }
 }
 
 const char *run_cycle(Line *line, Shift *shift) {
+  reject_thawed(line, shift);
   dumplings_Hopper ring[HOPPERS];
   read_ring(line, ring);
 
@@ -33,7 +70,7 @@ const char *run_cycle(Line *line, Shift *shift) {
   if (answer.kind == dumplings_BagOrNoBag_ok) {
     fill_bag(line, shift, answer.ok);
   } else if (answer.failed == dumplings_NoBag_nothing_fits) {
-    shift->missed_cycles++;
+    recover(line, shift, ring);
   } else if (answer.failed == dumplings_NoBag_bad_limits) {
     return "the label weight has to be above zero, and no more than the maximum";
   } else {

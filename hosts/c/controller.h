@@ -3,12 +3,17 @@
 #include "dumplings.h"
 #include "line.h"
 
+enum { THAWED_AFTER_MS = 120000, MISSES_BEFORE_REJECTING = 3 };
+
 typedef struct {
   dumplings_BagLimits limits;
   int64_t bags;
   int64_t packed_mg;           // What the bags really weigh.
   int64_t expected_excess_mg;  // What the library expected from the scales' readings.
   int64_t missed_cycles;       // Those in which nothing fitted.
+  int64_t misses_in_a_row;
+  int64_t thawed_mg;           // Rejected because it had waited too long.
+  int64_t cleared_mg;          // Rejected to get the line going again.
 } Shift;
 
 // Reads the scales, and fills a bag if one fits. Returns NULL, or why the line has to stop.

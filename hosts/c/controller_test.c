@@ -28,7 +28,7 @@ static void run_checked_cycle(Line *line, Shift *shift) {
     EXPECT(line->hoppers[i].weight_mg == line_before.hoppers[i].weight_mg);
     EXPECT(line->hoppers[i].filled_at_ms == line_before.hoppers[i].filled_at_ms);
   }
-  EXPECT(line->fed_mg == shift->packed_mg + in_ring_mg);
+  EXPECT(line->fed_mg == shift->packed_mg + shift->thawed_mg + shift->cleared_mg + in_ring_mg);
 }
 
 static void test_whole_shifts(void) {
@@ -38,8 +38,44 @@ static void test_whole_shifts(void) {
     Shift shift = {.limits = usual_limits};
     line_refill(&line);
     for (int cycle = 0; cycle < CYCLES; cycle++) run_checked_cycle(&line, &shift);
-    EXPECT(shift.bags > 0);
+    EXPECT(shift.bags > CYCLES * 95 / 100);
   }
+}
+
+static Line line_with_equal_loads(int32_t weight_mg) {
+  Line line = line_new(1);
+  for (int i = 0; i < HOPPERS; i++) line.hoppers[i].weight_mg = weight_mg;
+  line.fed_mg = HOPPERS * weight_mg;
+  return line;
+}
+
+// Four loads make 480 g and five make 600 g.
+static void test_a_top_up_gets_the_line_going(void) {
+  Line line = line_with_equal_loads(120000);
+  Shift shift = {.limits = {.label_mg = 490000, .max_mg = 510000}};
+  run_checked_cycle(&line, &shift);
+  EXPECT(shift.bags == 0);
+  run_checked_cycle(&line, &shift);
+  EXPECT(shift.bags == 1 && shift.cleared_mg == 0);
+}
+
+static void test_overfull_hoppers_are_cleared(void) {
+  Line line = line_with_equal_loads(600000);
+  Shift shift = {.limits = usual_limits};
+  for (int cycle = 1; cycle < MISSES_BEFORE_REJECTING; cycle++) run_checked_cycle(&line, &shift);
+  EXPECT(shift.cleared_mg == 0);
+  for (int cycle = 0; cycle < 60; cycle++) run_checked_cycle(&line, &shift);
+  EXPECT(shift.cleared_mg > 0 && shift.bags > 0);
+}
+
+// Any five loads would make a perfect bag.
+static void test_loads_that_thawed_in_a_jam_are_not_packed(void) {
+  enum { JAMMED_CYCLES = THAWED_AFTER_MS / CYCLE_MS + 1 };
+  Line line = line_with_equal_loads(100000);
+  Shift shift = {.limits = usual_limits};
+  for (int i = 0; i < HOPPERS; i++) line.hoppers[i].jammed_until_ms = JAMMED_CYCLES * CYCLE_MS;
+  for (int cycle = 0; cycle <= JAMMED_CYCLES; cycle++) run_checked_cycle(&line, &shift);
+  EXPECT(shift.bags == 0 && shift.thawed_mg == HOPPERS * 100000);
 }
 
 static void test_bad_limits_stop_the_line(void) {
@@ -52,5 +88,8 @@ static void test_bad_limits_stop_the_line(void) {
 
 int main(void) {
   test_whole_shifts();
+  test_a_top_up_gets_the_line_going();
+  test_overfull_hoppers_are_cleared();
+  test_loads_that_thawed_in_a_jam_are_not_packed();
   test_bad_limits_stop_the_line();
 }

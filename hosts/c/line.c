@@ -14,7 +14,7 @@ static void start_batch(Line *line) {
   line->typical_dumpling_mg = random_between(line, 21000, 23000);
 }
 
-static void drop_dumpling(Line *line, int index) {
+void line_drop_dumpling(Line *line, int index) {
   int32_t weight_mg = line->typical_dumpling_mg;
   for (int i = 0; i < 3; i++) weight_mg += random_between(line, -1500, 1500);  // A bell curve.
 
@@ -41,7 +41,7 @@ int32_t line_read_scale(const Line *line, int index) {
 void line_refill(Line *line) {
   for (int i = 0; i < HOPPERS; i++) {
     if (line->hoppers[i].weight_mg > 0 || !line_is_in_service(line, i)) continue;
-    for (int count = random_between(line, 3, 6); count > 0; count--) drop_dumpling(line, i);
+    for (int count = random_between(line, 3, 6); count > 0; count--) line_drop_dumpling(line, i);
   }
 }
 

@@ -30,7 +30,9 @@ int32_t line_read_scale(const Line *line, int index);
 // Drops a few dumplings into each empty hopper that's in service.
 void line_refill(Line *line);
 
-// Empties a hopper, and returns the true weight that fell.
+void line_drop_dumpling(Line *line, int index);
+
+// Empties a hopper, into the bag or the reject chute, and returns the true weight that fell.
 int32_t line_open_gate(Line *line, int index);
 
 // Lets a cycle's time pass, in which a hopper may jam.
