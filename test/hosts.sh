@@ -14,3 +14,18 @@ dist/pick_test
 
 compile -o dist/controller_test hosts/c/controller_test.c hosts/c/controller.c hosts/c/line.c
 dist/controller_test
+
+compile -o dist/shift hosts/c/shift.c hosts/c/controller.c hosts/c/line.c
+dist/shift > dist/report.txt
+grep -q '^Gave away .* g a bag' dist/report.txt
+dist/shift 500 510 1 | cmp - dist/report.txt
+
+# No dumpling is as light as this bag.
+dist/shift 10 12 | grep -q '^Packed 0 bags'
+
+for arguments in '500' '0 10' '500 499' '500g 510' '500 9999999' '500 510 -1' '500 510 1 1'; do
+  status=0
+  dist/shift $arguments 2> dist/usage.txt || status=$?
+  [ "$status" -eq 2 ]
+  grep -q '^usage' dist/usage.txt
+done
