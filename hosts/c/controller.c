@@ -77,7 +77,7 @@ const char *run_cycle(Line *line, Shift *shift) {
     return "the ring has too many hoppers";
   }
 
-  line_refill(line);
+  line_refill(line, shift->limits.label_mg);
   line_wait_for_next_cycle(line);
   return NULL;
 }

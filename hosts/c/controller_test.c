@@ -31,12 +31,12 @@ static void run_checked_cycle(Line *line, Shift *shift) {
   EXPECT(line->fed_mg == shift->packed_mg + shift->thawed_mg + shift->cleared_mg + in_ring_mg);
 }
 
-static void test_whole_shifts(void) {
+static void test_whole_shifts(dumplings_BagLimits limits) {
   enum { CYCLES = 8 * 3600000 / CYCLE_MS };
   for (uint64_t seed = 1; seed <= 10; seed++) {
     Line line = line_new(seed);
-    Shift shift = {.limits = usual_limits};
-    line_refill(&line);
+    Shift shift = {.limits = limits};
+    line_refill(&line, shift.limits.label_mg);
     for (int cycle = 0; cycle < CYCLES; cycle++) run_checked_cycle(&line, &shift);
     EXPECT(shift.bags > CYCLES * 95 / 100);
   }
@@ -81,13 +81,15 @@ static void test_loads_that_thawed_in_a_jam_are_not_packed(void) {
 static void test_bad_limits_stop_the_line(void) {
   Line line = line_new(1);
   Shift shift = {.limits = {.label_mg = 500000, .max_mg = 499999}};
-  line_refill(&line);
+  line_refill(&line, shift.limits.label_mg);
   const char *problem = run_cycle(&line, &shift);
   EXPECT(problem != NULL && strstr(problem, "label weight") != NULL && shift.packed_mg == 0);
 }
 
 int main(void) {
-  test_whole_shifts();
+  test_whole_shifts(usual_limits);
+  test_whole_shifts((dumplings_BagLimits){.label_mg = 250000, .max_mg = 275000});
+  test_whole_shifts((dumplings_BagLimits){.label_mg = 5000000, .max_mg = 5025000});
   test_a_top_up_gets_the_line_going();
   test_overfull_hoppers_are_cleared();
   test_loads_that_thawed_in_a_jam_are_not_packed();

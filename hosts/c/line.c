@@ -38,10 +38,12 @@ int32_t line_read_scale(const Line *line, int index) {
   return line->hoppers[index].weight_mg / SCALE_STEP_MG * SCALE_STEP_MG;
 }
 
-void line_refill(Line *line) {
+void line_refill(Line *line, int32_t bag_mg) {
+  int32_t fewest = 1 + bag_mg / 200000;  // Three to six dumplings, for a bag of 500 g.
   for (int i = 0; i < HOPPERS; i++) {
     if (line->hoppers[i].weight_mg > 0 || !line_is_in_service(line, i)) continue;
-    for (int count = random_between(line, 3, 6); count > 0; count--) line_drop_dumpling(line, i);
+    int32_t count = random_between(line, fewest, 2 * fewest);
+    while (count-- > 0) line_drop_dumpling(line, i);
   }
 }
 

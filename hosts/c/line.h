@@ -27,8 +27,8 @@ bool line_is_in_service(const Line *line, int index);
 // A scale rounds down, so a bag never holds less than its readings add up to.
 int32_t line_read_scale(const Line *line, int index);
 
-// Drops a few dumplings into each empty hopper that's in service.
-void line_refill(Line *line);
+// Drops roughly a fifth of a bag into each empty hopper that's in service.
+void line_refill(Line *line, int32_t bag_mg);
 
 void line_drop_dumpling(Line *line, int index);
 

@@ -51,7 +51,7 @@ int main(int argc, char **argv) {
 
   Line line = line_new((uint64_t)seed);
   Shift shift = {.limits = {.label_mg = (int32_t)label_g * 1000, .max_mg = (int32_t)max_g * 1000}};
-  line_refill(&line);
+  line_refill(&line, shift.limits.label_mg);
 
   printf("Hour   Bags  Missed   Given away\n");
   for (int hour = 1; hour <= HOURS; hour++) {
