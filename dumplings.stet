@@ -2,6 +2,7 @@
 // least giveaway.
 
 import ./hopper { Hopper, max_hoppers }
+import ./rules { bag_weight, may_open }
 import ./search
 
 // A bag may weigh from `label_mg` to `max_mg` milligrams, including both.
@@ -26,6 +27,19 @@ pub type NoBag =
 // Chooses the hoppers that fill a bag with the least giveaway. If several combinations tie, it
 // takes the one with the oldest load, then the second oldest, and so on.
 export fn pick(ring: [Hopper], limits: BagLimits) -> Bag fails NoBag {
+  // No bag is under the label weight, or over the maximum.
+  claim if succeeds {
+    limits.label_mg <= bag_weight(ring, result.gates) <= limits.max_mg
+  }
+
+  // A hopper that's out of service is never opened.
+  claim if succeeds { may_open(ring, result.gates) }
+
+  // The excess is what the opened hoppers weigh, less the label weight.
+  claim if succeeds {
+    result.excess_mg == bag_weight(ring, result.gates) - limits.label_mg
+  }
+
   if ring.size > max_hoppers { fail :too_many_hoppers }
   if not 0 < limits.label_mg <= limits.max_mg { fail :bad_limits }
 

@@ -1,6 +1,9 @@
 // Searches combinations of hoppers by meeting in the middle.
 
 import ./hopper { Hopper, max_hoppers, urgency }
+import ./rules { bag_weight, may_open }
+
+part proofs/search
 
 // Some hoppers, and what they hold together. Bit i of `gates` stands for hopper i.
 pub data Combination { gates: u64 = 0, weight: Int = 0, urgency: Int = 0 }
@@ -21,6 +24,11 @@ fn Combination.beats(self, other: Combination) -> Bool {
 // and the most urgent of those that tie.
 pub fn best_between(ring: [Hopper], min_weight: i32, max_weight: i32) -> Combination? {
   require ring.size <= max_hoppers, 0 < min_weight <= max_weight
+  claim if result is some(best) {
+    may_open(ring, best.gates)
+      and best.weight == bag_weight(ring, best.gates)
+      and min_weight <= best.weight <= max_weight
+  }
 
   middle = ring.size / 2
   lefts = combinations(ring, 0, middle, max_weight)
@@ -36,8 +44,21 @@ fn best_pair(
   min_weight: i32,
   max_weight: i32,
 ) -> Combination? {
+  proved require is_rising(lefts), is_rising(rights)
+  claim if result is some(best) {
+    min_weight <= best.weight <= max_weight and is_pair_from(best, lefts, rights)
+  }
+
   var best: Combination? = none, lightest = rights.size
-  for left in lefts {
+  for at, left in lefts {
+    invariant if at < lefts.size and lightest < rights.size {
+      lefts[at].weight + rights[lightest].weight >= min_weight
+    }
+
+    invariant if best is some(so_far) {
+      min_weight <= so_far.weight <= max_weight and is_pair_from(so_far, lefts, rights)
+    }
+
     while lightest > 0 and left.weight + rights[lightest - 1].weight >= min_weight { lightest -= 1 }
     if lightest == rights.size { continue }
 
@@ -54,9 +75,15 @@ fn best_pair(
 // the most urgent combination that makes it. The first is the empty combination.
 fn combinations(ring: [Hopper], from: Size, to: Size, max_weight: i32) -> List<Combination> {
   require from <= to <= ring.size <= max_hoppers, max_weight >= 0
+  claim every one in result { is_true_to(ring, one, from, to) }
+  claim is_rising(result)
 
   var found: List<Combination> = [Combination {}]
+  proof no_gates_weigh_nothing(ring)
   for index in from..to {
+    invariant every one in found { is_true_to(ring, one, from, index) }
+    invariant is_rising(found)
+
     if ring[index].is_ready() {
       load = Combination {
         gates: u64(1) << index,
@@ -64,6 +91,8 @@ fn combinations(ring: [Hopper], from: Size, to: Size, max_weight: i32) -> List<C
         urgency: urgency(ring, ring[index].waited_ms),
       }
 
+      proof one_gate(ring, index)
+      prove is_true_to(ring, load, index, index + 1)
       found = with_and_without(found, load, max_weight)
     }
   }
@@ -74,13 +103,30 @@ fn combinations(ring: [Hopper], from: Size, to: Size, max_weight: i32) -> List<C
 // Merges `found` with a copy of it that has `load` added to each. Both are in order of weight, so
 // nothing ever has to be sorted.
 fn with_and_without(found: [Combination], load: Combination, max_weight: i32) -> List<Combination> {
+  proved require is_rising(found), load.weight > 0
+  claim is_rising(result)
+  claim every one in result { comes_from(one, found, load) }
+
   var merged = List<Combination>(), next = 0
   merged.reserve(2 * found.size)
-  for base in found {
+  for at, base in found {
+    invariant is_rising(merged)
+    invariant every one in merged { comes_from(one, found, load) }
+    invariant every one in merged {
+      (next >= found.size or one.weight < found[next].weight)
+        and (at >= found.size or one.weight < found[at].weight + load.weight)
+    }
+
     heavier = base.plus(load)
     if heavier.weight > max_weight { break }
 
     while next < found.size and found[next].weight < heavier.weight {
+      invariant is_rising(merged)
+      invariant every one in merged { comes_from(one, found, load) }
+      invariant every one in merged {
+        (next >= found.size or one.weight < found[next].weight) and one.weight < heavier.weight
+      }
+
       merged.push(found[next])
       next += 1
     }
