@@ -2,7 +2,7 @@
 // least giveaway.
 
 import ./hopper { Hopper, max_hoppers }
-import ./rules { bag_weight, may_open }
+import ./rules { bag_weight, is_allowed, may_open }
 import ./search
 
 // A bag may weigh from `label_mg` to `max_mg` milligrams, including both.
@@ -34,6 +34,22 @@ export fn pick(ring: [Hopper], limits: BagLimits) -> Bag fails NoBag {
 
   // A hopper that's out of service is never opened.
   claim if succeeds { may_open(ring, result.gates) }
+
+  // No other allowed combination would have given away less.
+  claim if succeeds {
+    every other: u64 {
+      if is_allowed(ring, other, limits.label_mg, limits.max_mg) {
+        bag_weight(ring, result.gates) <= bag_weight(ring, other)
+      }
+    }
+  }
+
+  // A sensible request gets a bag, unless nothing fits.
+  claim (fails :too_many_hoppers) == (ring.size > 40)
+  claim (fails :bad_limits) == (ring.size <= 40 and not 0 < limits.label_mg <= limits.max_mg)
+  claim if fails :nothing_fits {
+    every gates: u64 { not is_allowed(ring, gates, limits.label_mg, limits.max_mg) }
+  }
 
   // The excess is what the opened hoppers weigh, less the label weight.
   claim if succeeds {

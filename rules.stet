@@ -15,3 +15,7 @@ pub spec fn may_open(ring: [Hopper], gates: u64) -> Bool {
     }
   }
 }
+
+pub spec fn is_allowed(ring: [Hopper], gates: u64, label_mg: Int, max_mg: Int) -> Bool {
+  may_open(ring, gates) and label_mg <= bag_weight(ring, gates) <= max_mg
+}

@@ -1,7 +1,7 @@
 // Searches combinations of hoppers by meeting in the middle.
 
 import ./hopper { Hopper, max_hoppers, urgency }
-import ./rules { bag_weight, may_open }
+import ./rules { bag_weight, is_allowed, may_open }
 
 part proofs/search
 
@@ -30,10 +30,27 @@ pub fn best_between(ring: [Hopper], min_weight: i32, max_weight: i32) -> Combina
       and min_weight <= best.weight <= max_weight
   }
 
+  claim every gates: u64 {
+    if is_allowed(ring, gates, min_weight, max_weight) {
+      is_no_worse(result, bag_weight(ring, gates))
+    }
+  }
+
   middle = ring.size / 2
   lefts = combinations(ring, 0, middle, max_weight)
   rights = combinations(ring, middle, ring.size, max_weight)
-  best_pair(lefts, rights, min_weight, max_weight)
+  best = best_pair(lefts, rights, min_weight, max_weight)
+  prove every gates: u64 {
+    if is_allowed(ring, gates, min_weight, max_weight) {
+      is_no_worse(best, bag_weight(ring, gates))
+    }
+  } by {
+    halves_add_up(ring, gates, middle)
+    prove covers_part(lefts, ring, gates, 0, middle)
+    prove covers_part(rights, ring, gates, middle, ring.size)
+  }
+
+  best
 }
 
 // Pairs each left with the lightest right that brings it up to `min_weight`. A heavier left needs
@@ -49,8 +66,16 @@ fn best_pair(
     min_weight <= best.weight <= max_weight and is_pair_from(best, lefts, rights)
   }
 
+  claim every left in lefts {
+    beats_pairs_with(result, left, rights, min_weight, max_weight)
+  }
+
   var best: Combination? = none, lightest = rights.size
   for at, left in lefts {
+    invariant every i in 0..at {
+      beats_pairs_with(best, lefts[i], rights, min_weight, max_weight)
+    }
+
     invariant if at < lefts.size and lightest < rights.size {
       lefts[at].weight + rights[lightest].weight >= min_weight
     }
@@ -77,12 +102,14 @@ fn combinations(ring: [Hopper], from: Size, to: Size, max_weight: i32) -> List<C
   require from <= to <= ring.size <= max_hoppers, max_weight >= 0
   claim every one in result { is_true_to(ring, one, from, to) }
   claim is_rising(result)
+  claim is_complete(result, ring, from, to, max_weight)
 
   var found: List<Combination> = [Combination {}]
   proof no_gates_weigh_nothing(ring)
   for index in from..to {
     invariant every one in found { is_true_to(ring, one, from, index) }
     invariant is_rising(found)
+    invariant is_complete(found, ring, from, index, max_weight)
 
     if ring[index].is_ready() {
       load = Combination {
@@ -93,7 +120,11 @@ fn combinations(ring: [Hopper], from: Size, to: Size, max_weight: i32) -> List<C
 
       proof one_gate(ring, index)
       prove is_true_to(ring, load, index, index + 1)
-      found = with_and_without(found, load, max_weight)
+      merged = with_and_without(found, load, max_weight)
+      proof merging_stays_complete(merged, found, load, ring, from, index, max_weight)
+      found = merged
+    } else {
+      proof skipping_stays_complete(found, ring, from, index, max_weight)
     }
   }
 
@@ -106,10 +137,13 @@ fn with_and_without(found: [Combination], load: Combination, max_weight: i32) ->
   proved require is_rising(found), load.weight > 0
   claim is_rising(result)
   claim every one in result { comes_from(one, found, load) }
+  claim keeps_both(result, found, load, max_weight)
 
   var merged = List<Combination>(), next = 0
   merged.reserve(2 * found.size)
   for at, base in found {
+    invariant every i in 0..next { covers(merged, found[i].weight) }
+    invariant every i in 0..at { covers(merged, found[i].weight + load.weight) }
     invariant is_rising(merged)
     invariant every one in merged { comes_from(one, found, load) }
     invariant every one in merged {
@@ -121,6 +155,8 @@ fn with_and_without(found: [Combination], load: Combination, max_weight: i32) ->
     if heavier.weight > max_weight { break }
 
     while next < found.size and found[next].weight < heavier.weight {
+      invariant every i in 0..next { covers(merged, found[i].weight) }
+      invariant every i in 0..at { covers(merged, found[i].weight + load.weight) }
       invariant is_rising(merged)
       invariant every one in merged { comes_from(one, found, load) }
       invariant every one in merged {

@@ -76,3 +76,118 @@ proof fn sum_is_true(
     has_bit(sum.gates, i) == (has_bit(a.gates, i) or has_bit(b.gates, i))
   }
 }
+
+// Some combination in the list has this weight.
+spec fn covers(list: [Combination], weight: Int) -> Bool {
+  any one in list { one.weight == weight }
+}
+
+// The list covers whatever `gates` takes from the hoppers in from..to.
+spec fn covers_part(list: [Combination], ring: [Hopper], gates: u64, from: Int, to: Int) -> Bool {
+  covers(list, weight_in(ring, gates, from, to))
+}
+
+// No combination of the hoppers in from..to is lost, unless it's too heavy.
+spec fn is_complete(
+  list: [Combination],
+  ring: [Hopper],
+  from: Int,
+  to: Int,
+  max_weight: Int,
+) -> Bool {
+  every gates: u64 {
+    if may_open(ring, gates) and weight_in(ring, gates, from, to) <= max_weight {
+      covers_part(list, ring, gates, from, to)
+    }
+  }
+}
+
+spec fn keeps_both(
+  merged: [Combination],
+  found: [Combination],
+  load: Combination,
+  max_weight: Int,
+) -> Bool {
+  every base in found {
+    covers(merged, base.weight)
+      and (base.weight + load.weight > max_weight or covers(merged, base.weight + load.weight))
+  }
+}
+
+proof fn one_more_hopper(ring: [Hopper], gates: u64, from: Int, index: Int) {
+  require 0 <= from <= index < ring.size
+  claim weight_in(ring, gates, from, index + 1)
+    == weight_in(ring, gates, from, index)
+      + if has_bit(gates, index) { Int(ring[index].weight_mg) } else { 0 }
+}
+
+proof fn skipping_stays_complete(
+  found: [Combination],
+  ring: [Hopper],
+  from: Int,
+  index: Int,
+  max_weight: Int,
+) {
+  require 0 <= from <= index < ring.size, not ring[index].is_ready()
+  require is_complete(found, ring, from, index, max_weight)
+  claim is_complete(found, ring, from, index + 1, max_weight)
+  prove every gates: u64 {
+    if may_open(ring, gates) and weight_in(ring, gates, from, index + 1) <= max_weight {
+      covers_part(found, ring, gates, from, index + 1)
+    }
+  } by {
+    one_more_hopper(ring, gates, from, index)
+  }
+}
+
+proof fn merging_stays_complete(
+  merged: [Combination],
+  found: [Combination],
+  load: Combination,
+  ring: [Hopper],
+  from: Int,
+  index: Int,
+  max_weight: Int,
+) {
+  require 0 <= from <= index < ring.size,
+    is_true_to(ring, load, index, index + 1),
+    load.weight == ring[index].weight_mg
+  require is_complete(found, ring, from, index, max_weight),
+    keeps_both(merged, found, load, max_weight)
+  claim is_complete(merged, ring, from, index + 1, max_weight)
+  prove every gates: u64 {
+    if may_open(ring, gates) and weight_in(ring, gates, from, index + 1) <= max_weight {
+      covers_part(merged, ring, gates, from, index + 1)
+    }
+  } by {
+    one_more_hopper(ring, gates, from, index)
+    prove covers_part(found, ring, gates, from, index)
+  }
+}
+
+proof fn halves_add_up(ring: [Hopper], gates: u64, middle: Int) {
+  require 0 <= middle <= ring.size, may_open(ring, gates)
+  claim bag_weight(ring, gates)
+    == weight_in(ring, gates, 0, middle) + weight_in(ring, gates, middle, ring.size)
+  claim weight_in(ring, gates, 0, middle) >= 0, weight_in(ring, gates, middle, ring.size) >= 0
+  prove bag_weight(ring, gates) == weight_in(ring, gates, 0, ring.size)
+}
+
+// There's a best, and it's no worse than a combination of this weight.
+spec fn is_no_worse(best: Combination?, weight: Int) -> Bool {
+  best is some(one) and one.weight <= weight
+}
+
+spec fn beats_pairs_with(
+  best: Combination?,
+  left: Combination,
+  rights: [Combination],
+  min_weight: Int,
+  max_weight: Int,
+) -> Bool {
+  every right in rights {
+    if min_weight <= left.weight + right.weight <= max_weight {
+      is_no_worse(best, left.weight + right.weight)
+    }
+  }
+}
