@@ -1,5 +1,9 @@
 // What the controller knows about each hopper in the ring.
 
+import ./rules { agree_above, has_waited_longer, loads_aged }
+
+part proofs/hopper
+
 // The search can double in time and memory with every two hoppers, and has to fit in a cycle.
 export const max_hoppers = 40
 
@@ -18,6 +22,19 @@ pub fn Hopper.is_ready(self) -> Bool { @is_in_service and @weight_mg > 0 }
 // more than all the fresher ones together.
 pub fn urgency(ring: [Hopper], waited_ms: u32) -> Int {
   require ring.size <= max_hoppers
+  claim result == score(ring, waited_ms)
 
   1 << ring.count(other => other.waited_ms < waited_ms)
+}
+
+pub spec fn score(ring: [Hopper], waited_ms: Int) -> Int {
+  claim result >= 1
+
+  1 << fresher_loads(ring, waited_ms)
+}
+
+// The urgencies of the loads behind these gates, added up.
+pub spec fn bag_urgency(ring: [Hopper], gates: u64) -> Int {
+  range_list(0, ring.size)
+    .sum(i => if has_bit(gates, i) { score(ring, ring[i].waited_ms) } else { 0 })
 }

@@ -19,3 +19,22 @@ pub spec fn may_open(ring: [Hopper], gates: u64) -> Bool {
 pub spec fn is_allowed(ring: [Hopper], gates: u64, label_mg: Int, max_mg: Int) -> Bool {
   may_open(ring, gates) and label_mg <= bag_weight(ring, gates) <= max_mg
 }
+
+// How many of the loads behind these gates have waited exactly this long.
+pub spec fn loads_aged(ring: [Hopper], gates: u64, waited_ms: Int) -> Int {
+  range_list(0, ring.size).count(i => has_bit(gates, i) and ring[i].waited_ms == waited_ms)
+}
+
+// Whether `a` has waited longer than `b`. Going from the oldest loads to the freshest, at the first
+// age where they differ, `a` has more.
+pub spec fn has_waited_longer(ring: [Hopper], a: u64, b: u64) -> Bool {
+  any age: u32 {
+    loads_aged(ring, a, age) > loads_aged(ring, b, age) and agree_above(ring, a, b, age)
+  }
+}
+
+pub spec fn agree_above(ring: [Hopper], a: u64, b: u64, age: Int) -> Bool {
+  every older: u32 {
+    if older > age { loads_aged(ring, a, older) == loads_aged(ring, b, older) }
+  }
+}
