@@ -1,6 +1,6 @@
 // Searches combinations of hoppers by meeting in the middle.
 
-import ./hopper { Hopper, max_hoppers, urgency }
+import ./hopper { Hopper, bag_urgency, max_hoppers, score, urgency }
 import ./rules { bag_weight, is_allowed, may_open }
 
 part proofs/search
@@ -27,12 +27,13 @@ pub fn best_between(ring: [Hopper], min_weight: i32, max_weight: i32) -> Combina
   claim if result is some(best) {
     may_open(ring, best.gates)
       and best.weight == bag_weight(ring, best.gates)
+      and best.urgency == bag_urgency(ring, best.gates)
       and min_weight <= best.weight <= max_weight
   }
 
   claim every gates: u64 {
     if is_allowed(ring, gates, min_weight, max_weight) {
-      is_no_worse(result, bag_weight(ring, gates))
+      is_no_worse(result, bag_weight(ring, gates), bag_urgency(ring, gates))
     }
   }
 
@@ -42,7 +43,7 @@ pub fn best_between(ring: [Hopper], min_weight: i32, max_weight: i32) -> Combina
   best = best_pair(lefts, rights, min_weight, max_weight)
   prove every gates: u64 {
     if is_allowed(ring, gates, min_weight, max_weight) {
-      is_no_worse(best, bag_weight(ring, gates))
+      is_no_worse(best, bag_weight(ring, gates), bag_urgency(ring, gates))
     }
   } by {
     halves_add_up(ring, gates, middle)
@@ -142,8 +143,11 @@ fn with_and_without(found: [Combination], load: Combination, max_weight: i32) ->
   var merged = List<Combination>(), next = 0
   merged.reserve(2 * found.size)
   for at, base in found {
-    invariant every i in 0..next { covers(merged, found[i].weight) }
-    invariant every i in 0..at { covers(merged, found[i].weight + load.weight) }
+    invariant every i in 0..next { covers(merged, found[i].weight, found[i].urgency) }
+    invariant every i in 0..at {
+      covers(merged, found[i].weight + load.weight, found[i].urgency + load.urgency)
+    }
+
     invariant is_rising(merged)
     invariant every one in merged { comes_from(one, found, load) }
     invariant every one in merged {
@@ -155,8 +159,11 @@ fn with_and_without(found: [Combination], load: Combination, max_weight: i32) ->
     if heavier.weight > max_weight { break }
 
     while next < found.size and found[next].weight < heavier.weight {
-      invariant every i in 0..next { covers(merged, found[i].weight) }
-      invariant every i in 0..at { covers(merged, found[i].weight + load.weight) }
+      invariant every i in 0..next { covers(merged, found[i].weight, found[i].urgency) }
+      invariant every i in 0..at {
+        covers(merged, found[i].weight + load.weight, found[i].urgency + load.urgency)
+      }
+
       invariant is_rising(merged)
       invariant every one in merged { comes_from(one, found, load) }
       invariant every one in merged {

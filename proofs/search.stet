@@ -2,13 +2,14 @@
 
 part of search
 
-// The combination opens only hoppers in from..to that it may, and its weight is what they hold.
+// The combination opens only hoppers in from..to that it may, and its totals are theirs.
 spec fn is_true_to(ring: [Hopper], combination: Combination, from: Int, to: Int) -> Bool {
   may_open(ring, combination.gates)
     and every i in 0..64 {
       if has_bit(combination.gates, i) { from <= i < to }
     }
     and combination.weight == bag_weight(ring, combination.gates)
+    and combination.urgency == bag_urgency(ring, combination.gates)
 }
 
 spec fn is_sum(sum: Combination, a: Combination, b: Combination) -> Bool {
@@ -38,8 +39,13 @@ spec fn weight_in(ring: [Hopper], gates: u64, from: Int, to: Int) -> Int {
     .sum(i => if has_bit(gates, i) and i < ring.size { Int(ring[i].weight_mg) } else { 0 })
 }
 
+spec fn urgency_in(ring: [Hopper], gates: u64, from: Int, to: Int) -> Int {
+  range_list(from, to)
+    .sum(i => if has_bit(gates, i) and i < ring.size { score(ring, ring[i].waited_ms) } else { 0 })
+}
+
 proof fn no_gates_weigh_nothing(ring: [Hopper]) {
-  claim bag_weight(ring, 0) == 0
+  claim bag_weight(ring, 0) == 0, bag_urgency(ring, 0) == 0
 
   zero_has_no_bits()
 }
@@ -48,6 +54,7 @@ proof fn one_gate(ring: [Hopper], index: Int) {
   require 0 <= index < ring.size <= 64
   claim every i in 0..64 { has_bit(u64(1) << index, i) == (i == index) }
   claim bag_weight(ring, u64(1) << index) == ring[index].weight_mg
+  claim bag_urgency(ring, u64(1) << index) == score(ring, ring[index].waited_ms)
 
   gate = u64(1) << index
   prove every i in 0..64 { has_bit(gate, i) == (i == index) }
@@ -55,6 +62,10 @@ proof fn one_gate(ring: [Hopper], index: Int) {
   prove weight_in(ring, gate, index, index + 1) == ring[index].weight_mg
   prove weight_in(ring, gate, index + 1, ring.size) == 0
   prove weight_in(ring, gate, 0, ring.size) == ring[index].weight_mg
+  prove urgency_in(ring, gate, 0, index) == 0
+  prove urgency_in(ring, gate, index, index + 1) == score(ring, ring[index].waited_ms)
+  prove urgency_in(ring, gate, index + 1, ring.size) == 0
+  prove urgency_in(ring, gate, 0, ring.size) == score(ring, ring[index].waited_ms)
 }
 
 proof fn sum_is_true(
@@ -77,14 +88,14 @@ proof fn sum_is_true(
   }
 }
 
-// Some combination in the list has this weight.
-spec fn covers(list: [Combination], weight: Int) -> Bool {
-  any one in list { one.weight == weight }
+// Some combination in the list has this weight, and is at least this urgent.
+spec fn covers(list: [Combination], weight: Int, least_urgency: Int) -> Bool {
+  any one in list { one.weight == weight and one.urgency >= least_urgency }
 }
 
 // The list covers whatever `gates` takes from the hoppers in from..to.
 spec fn covers_part(list: [Combination], ring: [Hopper], gates: u64, from: Int, to: Int) -> Bool {
-  covers(list, weight_in(ring, gates, from, to))
+  covers(list, weight_in(ring, gates, from, to), urgency_in(ring, gates, from, to))
 }
 
 // No combination of the hoppers in from..to is lost, unless it's too heavy.
@@ -109,13 +120,17 @@ spec fn keeps_both(
   max_weight: Int,
 ) -> Bool {
   every base in found {
-    covers(merged, base.weight)
-      and (base.weight + load.weight > max_weight or covers(merged, base.weight + load.weight))
+    covers(merged, base.weight, base.urgency)
+      and (base.weight + load.weight > max_weight
+        or covers(merged, base.weight + load.weight, base.urgency + load.urgency))
   }
 }
 
 proof fn one_more_hopper(ring: [Hopper], gates: u64, from: Int, index: Int) {
   require 0 <= from <= index < ring.size
+  claim urgency_in(ring, gates, from, index + 1)
+    == urgency_in(ring, gates, from, index)
+      + if has_bit(gates, index) { score(ring, ring[index].waited_ms) } else { 0 }
   claim weight_in(ring, gates, from, index + 1)
     == weight_in(ring, gates, from, index)
       + if has_bit(gates, index) { Int(ring[index].weight_mg) } else { 0 }
@@ -151,7 +166,8 @@ proof fn merging_stays_complete(
 ) {
   require 0 <= from <= index < ring.size,
     is_true_to(ring, load, index, index + 1),
-    load.weight == ring[index].weight_mg
+    load.weight == ring[index].weight_mg,
+    load.urgency == score(ring, ring[index].waited_ms)
   require is_complete(found, ring, from, index, max_weight),
     keeps_both(merged, found, load, max_weight)
   claim is_complete(merged, ring, from, index + 1, max_weight)
@@ -170,12 +186,16 @@ proof fn halves_add_up(ring: [Hopper], gates: u64, middle: Int) {
   claim bag_weight(ring, gates)
     == weight_in(ring, gates, 0, middle) + weight_in(ring, gates, middle, ring.size)
   claim weight_in(ring, gates, 0, middle) >= 0, weight_in(ring, gates, middle, ring.size) >= 0
+  claim bag_urgency(ring, gates)
+    == urgency_in(ring, gates, 0, middle) + urgency_in(ring, gates, middle, ring.size)
   prove bag_weight(ring, gates) == weight_in(ring, gates, 0, ring.size)
+  prove bag_urgency(ring, gates) == urgency_in(ring, gates, 0, ring.size)
 }
 
-// There's a best, and it's no worse than a combination of this weight.
-spec fn is_no_worse(best: Combination?, weight: Int) -> Bool {
-  best is some(one) and one.weight <= weight
+// There's a best, and it's no worse than a combination with these totals.
+spec fn is_no_worse(best: Combination?, weight: Int, least_urgency: Int) -> Bool {
+  best is some(one)
+    and (one.weight < weight or (one.weight == weight and one.urgency >= least_urgency))
 }
 
 spec fn beats_pairs_with(
@@ -187,7 +207,7 @@ spec fn beats_pairs_with(
 ) -> Bool {
   every right in rights {
     if min_weight <= left.weight + right.weight <= max_weight {
-      is_no_worse(best, left.weight + right.weight)
+      is_no_worse(best, left.weight + right.weight, left.urgency + right.urgency)
     }
   }
 }
