@@ -65,6 +65,9 @@ export fn pick(ring: [Hopper], limits: BagLimits) -> Bag fails NoBag {
     result.excess_mg == bag_weight(ring, result.gates) - limits.label_mg
   }
 
+  claim never panics
+  claim terminates
+
   if ring.size > max_hoppers { fail :too_many_hoppers }
   if not 0 < limits.label_mg <= limits.max_mg { fail :bad_limits }
 

@@ -1,6 +1,6 @@
 // Searches combinations of hoppers by meeting in the middle.
 
-import ./hopper { Hopper, bag_urgency, max_hoppers, score, urgency }
+import ./hopper { Hopper, bag_urgency, max_hoppers, score, urgency, urgency_is_bounded }
 import ./rules { bag_weight, is_allowed, may_open }
 
 part proofs/search
@@ -63,6 +63,7 @@ fn best_pair(
   max_weight: i32,
 ) -> Combination? {
   proved require is_rising(lefts), is_rising(rights)
+  proved require lefts.all(is_small), rights.all(is_small)
   claim if result is some(best) {
     min_weight <= best.weight <= max_weight and is_pair_from(best, lefts, rights)
   }
@@ -136,6 +137,7 @@ fn combinations(ring: [Hopper], from: Size, to: Size, max_weight: i32) -> List<C
 // nothing ever has to be sorted.
 fn with_and_without(found: [Combination], load: Combination, max_weight: i32) -> List<Combination> {
   proved require is_rising(found), load.weight > 0
+  proved require found.all(is_small), is_small(load)
   claim is_rising(result)
   claim every one in result { comes_from(one, found, load) }
   claim keeps_both(result, found, load, max_weight)

@@ -97,3 +97,12 @@ pub proof fn longer_wait_is_more_urgent(ring: [Hopper], a: u64, b: u64) {
     keeps_lead(ring, a, b, age, u32.max_value())
   }
 }
+
+pub proof fn urgency_is_bounded(ring: [Hopper], gates: u64) {
+  require ring.size <= max_hoppers
+  claim 0 <= bag_urgency(ring, gates) < 1 << max_hoppers
+
+  prove bag_urgency(ring, gates) == urgency_below(ring, gates, 1 << 32)
+
+  outscores_fresher(ring, gates, 1 << 32)
+}

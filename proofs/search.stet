@@ -211,3 +211,18 @@ spec fn beats_pairs_with(
     }
   }
 }
+
+// Two such combinations can be added without overflow.
+spec fn is_small(one: Combination) -> Bool {
+  0 <= one.weight < 1 << 62 and 0 <= one.urgency < 1 << 62
+}
+
+proof fn true_is_small(ring: [Hopper], one: Combination, from: Int, to: Int) {
+  about is_true_to(ring, one, from, to), is_small(one)
+
+  require ring.size <= max_hoppers, is_true_to(ring, one, from, to)
+
+  claim is_small(one)
+
+  urgency_is_bounded(ring, one.gates)
+}
