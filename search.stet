@@ -47,8 +47,6 @@ pub fn best_between(ring: [Hopper], min_weight: i32, max_weight: i32) -> Combina
     }
   } by {
     halves_add_up(ring, gates, middle)
-    prove covers_part(lefts, ring, gates, 0, middle)
-    prove covers_part(rights, ring, gates, middle, ring.size)
   }
 
   best
@@ -74,16 +72,13 @@ fn best_pair(
 
   var best: Combination? = none, lightest = rights.size
   for at, left in lefts {
+    // No pair with an earlier left is better than the best so far.
     invariant every i in 0..at {
       beats_pairs_with(best, lefts[i], rights, min_weight, max_weight)
     }
 
     invariant if at < lefts.size and lightest < rights.size {
       lefts[at].weight + rights[lightest].weight >= min_weight
-    }
-
-    invariant if best is some(so_far) {
-      min_weight <= so_far.weight <= max_weight and is_pair_from(so_far, lefts, rights)
     }
 
     while lightest > 0 and left.weight + rights[lightest - 1].weight >= min_weight { lightest -= 1 }
@@ -110,7 +105,6 @@ fn combinations(ring: [Hopper], from: Size, to: Size, max_weight: i32) -> List<C
   proof no_gates_weigh_nothing(ring)
   for index in from..to {
     invariant every one in found { is_true_to(ring, one, from, index) }
-    invariant is_rising(found)
     invariant is_complete(found, ring, from, index, max_weight)
 
     if ring[index].is_ready() {
@@ -121,7 +115,6 @@ fn combinations(ring: [Hopper], from: Size, to: Size, max_weight: i32) -> List<C
       }
 
       proof one_gate(ring, index)
-      prove is_true_to(ring, load, index, index + 1)
       merged = with_and_without(found, load, max_weight)
       proof merging_stays_complete(merged, found, load, ring, from, index, max_weight)
       found = merged
@@ -145,13 +138,13 @@ fn with_and_without(found: [Combination], load: Combination, max_weight: i32) ->
   var merged = List<Combination>(), next = 0
   merged.reserve(2 * found.size)
   for at, base in found {
+    // Nothing that's been passed is lost, either without the load or with it.
     invariant every i in 0..next { covers(merged, found[i].weight, found[i].urgency) }
     invariant every i in 0..at {
       covers(merged, found[i].weight + load.weight, found[i].urgency + load.urgency)
     }
 
     invariant is_rising(merged)
-    invariant every one in merged { comes_from(one, found, load) }
     invariant every one in merged {
       (next >= found.size or one.weight < found[next].weight)
         and (at >= found.size or one.weight < found[at].weight + load.weight)
@@ -168,9 +161,6 @@ fn with_and_without(found: [Combination], load: Combination, max_weight: i32) ->
 
       invariant is_rising(merged)
       invariant every one in merged { comes_from(one, found, load) }
-      invariant every one in merged {
-        (next >= found.size or one.weight < found[next].weight) and one.weight < heavier.weight
-      }
 
       merged.push(found[next])
       next += 1

@@ -40,7 +40,6 @@ proof fn one_age_more(ring: [Hopper], gates: u64, age: Int) {
   claim fresher_loads(ring, age) + loads_aged(ring, gates, age) <= fresher_loads(ring, age + 1)
 
   one_age_more_in(ring, gates, age, ring.size)
-  prove loads_aged(ring, gates, age) == loads_aged_in(ring, gates, age, ring.size)
 }
 
 proof fn doubling_outgrows_adding(start: Int, steps: Int, end: Int) {
@@ -81,14 +80,11 @@ proof fn keeps_lead(ring: [Hopper], a: u64, b: u64, age: u32, up_to: Int) {
     outscores_fresher(ring, b, age)
   } else {
     keeps_lead(ring, a, b, age, up_to - 1)
-    prove loads_aged(ring, a, u32(up_to)) == loads_aged(ring, b, u32(up_to))
   }
 }
 
 pub proof fn longer_wait_is_more_urgent(ring: [Hopper], a: u64, b: u64) {
   claim if has_waited_longer(ring, a, b) { bag_urgency(ring, a) > bag_urgency(ring, b) }
-  prove bag_urgency(ring, a) == urgency_below(ring, a, 1 << 32)
-  prove bag_urgency(ring, b) == urgency_below(ring, b, 1 << 32)
   prove every age: u32 {
     if loads_aged(ring, a, age) > loads_aged(ring, b, age) and agree_above(ring, a, b, age) {
       bag_urgency(ring, a) > bag_urgency(ring, b)
@@ -101,8 +97,6 @@ pub proof fn longer_wait_is_more_urgent(ring: [Hopper], a: u64, b: u64) {
 pub proof fn urgency_is_bounded(ring: [Hopper], gates: u64) {
   require ring.size <= max_hoppers
   claim 0 <= bag_urgency(ring, gates) < 1 << max_hoppers
-
-  prove bag_urgency(ring, gates) == urgency_below(ring, gates, 1 << 32)
 
   outscores_fresher(ring, gates, 1 << 32)
 }

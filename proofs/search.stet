@@ -46,8 +46,6 @@ spec fn urgency_in(ring: [Hopper], gates: u64, from: Int, to: Int) -> Int {
 
 proof fn no_gates_weigh_nothing(ring: [Hopper]) {
   claim bag_weight(ring, 0) == 0, bag_urgency(ring, 0) == 0
-
-  zero_has_no_bits()
 }
 
 proof fn one_gate(ring: [Hopper], index: Int) {
@@ -59,11 +57,9 @@ proof fn one_gate(ring: [Hopper], index: Int) {
   gate = u64(1) << index
   prove every i in 0..64 { has_bit(gate, i) == (i == index) }
   prove weight_in(ring, gate, 0, index) == 0
-  prove weight_in(ring, gate, index, index + 1) == ring[index].weight_mg
   prove weight_in(ring, gate, index + 1, ring.size) == 0
   prove weight_in(ring, gate, 0, ring.size) == ring[index].weight_mg
   prove urgency_in(ring, gate, 0, index) == 0
-  prove urgency_in(ring, gate, index, index + 1) == score(ring, ring[index].waited_ms)
   prove urgency_in(ring, gate, index + 1, ring.size) == 0
   prove urgency_in(ring, gate, 0, ring.size) == score(ring, ring[index].waited_ms)
 }
@@ -126,16 +122,6 @@ spec fn keeps_both(
   }
 }
 
-proof fn one_more_hopper(ring: [Hopper], gates: u64, from: Int, index: Int) {
-  require 0 <= from <= index < ring.size
-  claim urgency_in(ring, gates, from, index + 1)
-    == urgency_in(ring, gates, from, index)
-      + if has_bit(gates, index) { score(ring, ring[index].waited_ms) } else { 0 }
-  claim weight_in(ring, gates, from, index + 1)
-    == weight_in(ring, gates, from, index)
-      + if has_bit(gates, index) { Int(ring[index].weight_mg) } else { 0 }
-}
-
 proof fn skipping_stays_complete(
   found: [Combination],
   ring: [Hopper],
@@ -146,13 +132,6 @@ proof fn skipping_stays_complete(
   require 0 <= from <= index < ring.size, not ring[index].is_ready()
   require is_complete(found, ring, from, index, max_weight)
   claim is_complete(found, ring, from, index + 1, max_weight)
-  prove every gates: u64 {
-    if may_open(ring, gates) and weight_in(ring, gates, from, index + 1) <= max_weight {
-      covers_part(found, ring, gates, from, index + 1)
-    }
-  } by {
-    one_more_hopper(ring, gates, from, index)
-  }
 }
 
 proof fn merging_stays_complete(
@@ -176,7 +155,6 @@ proof fn merging_stays_complete(
       covers_part(merged, ring, gates, from, index + 1)
     }
   } by {
-    one_more_hopper(ring, gates, from, index)
     prove covers_part(found, ring, gates, from, index)
   }
 }
@@ -189,7 +167,6 @@ proof fn halves_add_up(ring: [Hopper], gates: u64, middle: Int) {
   claim bag_urgency(ring, gates)
     == urgency_in(ring, gates, 0, middle) + urgency_in(ring, gates, middle, ring.size)
   prove bag_weight(ring, gates) == weight_in(ring, gates, 0, ring.size)
-  prove bag_urgency(ring, gates) == urgency_in(ring, gates, 0, ring.size)
 }
 
 // There's a best, and it's no worse than a combination with these totals.
