@@ -1,8 +1,10 @@
 // Chooses which hoppers of frozen dumplings to open, so that a bag reaches its weight with the
 // least giveaway.
 
-import ./hopper { Hopper, bag_urgency, longer_wait_is_more_urgent, max_hoppers }
-import ./rules { bag_weight, has_waited_longer, is_allowed, may_open }
+import ./hopper {
+  Hopper, bag_urgency, longer_wait_is_more_urgent, max_hoppers, oldest_load_is_more_urgent,
+}
+import ./rules { bag_weight, has_oldest_load, has_waited_longer, is_allowed, may_open }
 import ./search
 
 // A bag may weigh from `label_mg` to `max_mg` milligrams, including both.
@@ -53,6 +55,15 @@ export fn pick(ring: [Hopper], limits: BagLimits) -> Bag fails NoBag {
     }
   }
 
+  // An older load is never left to thaw when it could have gone into a bag just as light.
+  claim if succeeds {
+    every other: u64 {
+      if may_open(ring, other) and has_oldest_load(ring, other, result.gates) {
+        bag_weight(ring, other) != bag_weight(ring, result.gates)
+      }
+    }
+  }
+
   // A sensible request gets a bag, unless nothing fits.
   claim (fails :too_many_hoppers) == (ring.size > 40)
   claim (fails :bad_limits) == (ring.size <= 40 and not 0 < limits.label_mg <= limits.max_mg)
@@ -73,9 +84,12 @@ export fn pick(ring: [Hopper], limits: BagLimits) -> Bag fails NoBag {
 
   best = search.best_between(ring, limits.label_mg, limits.max_mg) else fail :nothing_fits
   prove every other: u64 {
-    if has_waited_longer(ring, other, best.gates) { bag_urgency(ring, other) > best.urgency }
+    if has_waited_longer(ring, other, best.gates) or has_oldest_load(ring, other, best.gates) {
+      bag_urgency(ring, other) > best.urgency
+    }
   } by {
     longer_wait_is_more_urgent(ring, other, best.gates)
+    oldest_load_is_more_urgent(ring, other, best.gates)
   }
 
   Bag { gates: best.gates, excess_mg: i32(best.weight - limits.label_mg) }

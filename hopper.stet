@@ -1,6 +1,6 @@
 // What the controller knows about each hopper in the ring.
 
-import ./rules { agree_above, has_waited_longer, loads_aged }
+import ./rules { agree_above, has_oldest_load, has_waited_longer, is_all_fresher, loads_aged }
 
 part proofs/hopper
 

@@ -38,3 +38,14 @@ pub spec fn agree_above(ring: [Hopper], a: u64, b: u64, age: Int) -> Bool {
     if older > age { loads_aged(ring, a, older) == loads_aged(ring, b, older) }
   }
 }
+
+// Whether `a` opens a load that's older than all of those that `b` opens.
+pub spec fn has_oldest_load(ring: [Hopper], a: u64, b: u64) -> Bool {
+  any i in 0..ring.size { has_bit(a, i) and is_all_fresher(ring, b, ring[i].waited_ms) }
+}
+
+pub spec fn is_all_fresher(ring: [Hopper], gates: u64, age: Int) -> Bool {
+  every i in 0..ring.size {
+    if has_bit(gates, i) { ring[i].waited_ms < age }
+  }
+}

@@ -100,3 +100,16 @@ pub proof fn urgency_is_bounded(ring: [Hopper], gates: u64) {
 
   outscores_fresher(ring, gates, 1 << 32)
 }
+
+pub proof fn oldest_load_is_more_urgent(ring: [Hopper], a: u64, b: u64) {
+  claim if has_oldest_load(ring, a, b) { bag_urgency(ring, a) > bag_urgency(ring, b) }
+  prove every i in 0..ring.size {
+    if has_bit(a, i) and is_all_fresher(ring, b, ring[i].waited_ms) {
+      bag_urgency(ring, a) > bag_urgency(ring, b)
+    }
+  } by {
+    outscores_fresher(ring, b, ring[i].waited_ms)
+    prove bag_urgency(ring, b) == urgency_below(ring, b, ring[i].waited_ms)
+    prove bag_urgency(ring, a) >= score(ring, ring[i].waited_ms)
+  }
+}
