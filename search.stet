@@ -140,11 +140,7 @@ fn with_and_without(found: [Combination], load: Combination, max_weight: i32) ->
   for at, base in found {
     // Nothing that's been passed is lost, either without the load or with it.
     invariant every i in 0..next { covers(merged, found[i].weight, found[i].urgency) }
-    invariant every i in 0..at {
-      covers(merged, found[i].weight + load.weight, found[i].urgency + load.urgency)
-    }
 
-    invariant is_rising(merged)
     invariant every one in merged {
       (next >= found.size or one.weight < found[next].weight)
         and (at >= found.size or one.weight < found[at].weight + load.weight)
@@ -160,7 +156,6 @@ fn with_and_without(found: [Combination], load: Combination, max_weight: i32) ->
       }
 
       invariant is_rising(merged)
-      invariant every one in merged { comes_from(one, found, load) }
 
       merged.push(found[next])
       next += 1

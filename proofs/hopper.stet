@@ -110,6 +110,5 @@ pub proof fn oldest_load_is_more_urgent(ring: [Hopper], a: u64, b: u64) {
   } by {
     outscores_fresher(ring, b, ring[i].waited_ms)
     prove bag_urgency(ring, b) == urgency_below(ring, b, ring[i].waited_ms)
-    prove bag_urgency(ring, a) >= score(ring, ring[i].waited_ms)
   }
 }

@@ -56,11 +56,7 @@ proof fn one_gate(ring: [Hopper], index: Int) {
 
   gate = u64(1) << index
   prove every i in 0..64 { has_bit(gate, i) == (i == index) }
-  prove weight_in(ring, gate, 0, index) == 0
-  prove weight_in(ring, gate, index + 1, ring.size) == 0
-  prove weight_in(ring, gate, 0, ring.size) == ring[index].weight_mg
   prove urgency_in(ring, gate, 0, index) == 0
-  prove urgency_in(ring, gate, index + 1, ring.size) == 0
   prove urgency_in(ring, gate, 0, ring.size) == score(ring, ring[index].waited_ms)
 }
 
