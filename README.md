@@ -1,4 +1,86 @@
 # Dumpling bag weight picker
 
 A library for a packing line's C controller. It chooses which hoppers of frozen dumplings to open, so
-that each bag reaches its weight with the least giveaway.
+that each bag reaches its weight with the least giveaway. It lists the weights that each half of the
+ring can make, and then meets in the middle.
+
+## Calling it
+Build the header and the archive:
+
+    stet release dumplings.stet --lib c -o dist/c
+
+Then call `dumplings_pick` once a cycle. Save this as dist/example.c:
+
+```c
+#include <stdio.h>
+#include "dumplings.h"
+
+int main(void) {
+  dumplings_Hopper ring[] = {
+    {.weight_mg = 248000, .waited_ms = 1000, .is_in_service = true},
+    {.weight_mg = 253000, .waited_ms = 2000, .is_in_service = true},
+    {.weight_mg = 252000, .waited_ms = 8000, .is_in_service = false},
+    {.weight_mg = 253000, .waited_ms = 5000, .is_in_service = true},
+  };
+  dumplings_BagLimits limits = {.label_mg = 500000, .max_mg = 510000};
+
+  dumplings_BagOrNoBag answer = dumplings_pick((dumplings_HopperSlice){ring, 4}, &limits);
+  if (answer.kind != dumplings_BagOrNoBag_ok) {
+    puts(answer.failed == dumplings_NoBag_nothing_fits ? "Nothing fits" : "Bad request");
+    return 1;
+  }
+  for (int i = 0; i < 4; i++) {
+    if (answer.ok.gates >> i & 1) printf("Open hopper %d\n", i);
+  }
+  printf("Expect %d mg over\n", (int)answer.ok.excess_mg);
+}
+```
+
+    cc -O2 -iquote dist/c dist/example.c dist/c/libdumplings.a -pthread -o dist/example
+    dist/example
+
+It opens hoppers 0 and 3, and expects 1000 mg over. Hopper 2 is out of service, and hopper 3 has
+waited longer than hopper 1.
+
+A ring may have up to 40 hoppers. The library keeps nothing between calls, and there's nothing to
+free. A call takes a few microseconds with 14 hoppers, and the worst case for 40 takes under 0.1 s
+and 80 MB. If memory runs out, `dumplings_pick` aborts the process, while `dumplings_try_pick`
+returns a status, as in hosts/c/controller.c.
+
+## The demo
+hosts/c has a controller for a simulated ring of 14 hoppers, with made-up dumplings of about 22 g and
+the occasional jam. It runs an eight-hour shift, and reports how much food that gave away.
+
+    cc -O2 -iquote dist/c hosts/c/shift.c hosts/c/controller.c hosts/c/line.c \
+      dist/c/dumplings_try.c dist/c/libdumplings.a -pthread -o dist/shift
+    dist/shift
+    dist/shift 1000 1020 7
+
+The arguments are the label weight and the maximum, in grams, and a seed. Without them it packs bags
+of 500 to 510 g, and the report ends:
+
+    Packed 28709 bags of 500 g, 14370.3 kg in all.
+    Gave away 15.80 kg, which is 0.55 g a bag or 0.11%. The scales expected 8.51 kg.
+    Nothing fitted in 91 cycles.
+    Rejected 1.73 kg to get going again, and 1.83 kg that had thawed.
+
+## What's proved
+These hold for every call that has enough memory. Weights here are the readings that were passed in.
+- No bag is under the label weight, or over the maximum.
+- A hopper that's out of service, or empty, is never opened.
+- No other allowed combination would have given away less.
+- No combination of the same weight has waited longer, going by the oldest load, then the second
+  oldest, and so on.
+- It says that nothing fits only when nothing does. Otherwise it refuses only a ring of over 40
+  hoppers, or a label weight that isn't above zero or is above the maximum.
+- The excess is what the opened hoppers weigh, less the label weight.
+- The call ends, and doesn't panic.
+
+The claims are on `pick` in dumplings.stet, their terms are in rules.stet, and the lemmas are in proofs/.
+
+## What's only tested
+Everything in C is only tested, by test/hosts.sh: passing values in and out, the memory that a call
+takes, and the controller. So it's a test, and no proof, that the controller opens just the chosen
+gates, keeps them shut when nothing fits, recovers, rejects thawed loads and accounts for all the
+food. The times above are only measured. dumplings.tests also compares the picker with a model that
+tries every combination.
