@@ -4,15 +4,21 @@ set -eu
 
 stet build --lib c dumplings.stet -o dist/c
 
+flags='-O2 -Wall -Wextra -Werror -iquote dist/c'
+
 compile() {
-  cc -O2 -Wall -Wextra -Werror -iquote dist/c "$@" \
-    dist/c/dumplings_try.c dist/c/libdumplings.a -pthread
+  cc $flags "$@" dist/c/dumplings_try.c dist/c/libdumplings.a -pthread
 }
 
 compile -o dist/pick_test hosts/c/pick_test.c
 dist/pick_test
 
-compile -o dist/controller_test hosts/c/controller_test.c hosts/c/controller.c hosts/c/line.c
+# The tests' copy of the controller reaches the line through hosts/c/spy.c.
+cc $flags -Dline_open_gate=spy_open_gate -Dline_drop_dumpling=spy_drop_dumpling \
+  -c -o dist/spied_controller.o hosts/c/controller.c
+audited_line='dist/spied_controller.o hosts/c/spy.c hosts/c/audit.c hosts/c/line.c'
+
+compile -o dist/controller_test hosts/c/controller_test.c $audited_line
 dist/controller_test
 
 compile -o dist/shift hosts/c/shift.c hosts/c/controller.c hosts/c/line.c

@@ -1,0 +1,143 @@
+#include "audit.h"
+#include "expect.h"
+#include "spy.h"
+
+// The ring as a cycle found it. In a set of hoppers, bit i stands for hopper i.
+typedef struct {
+  int64_t true_mg[HOPPERS];
+  int64_t reading_mg[HOPPERS];
+  int64_t waited_ms[HOPPERS];
+  uint64_t jammed;
+  uint64_t thawed;  // In service, with a load that has waited over two minutes.
+  uint64_t ready;   // In service, with a load that may be packed.
+} Ring;
+
+static bool has(uint64_t hoppers, int index) { return hoppers >> index & 1; }
+
+static int64_t sum(const int64_t values[HOPPERS], uint64_t hoppers) {
+  int64_t total = 0;
+  for (int i = 0; i < HOPPERS; i++) {
+    if (has(hoppers, i)) total += values[i];
+  }
+  return total;
+}
+
+static Ring look_at_ring(const Audit *audit) {
+  Ring ring = {0};
+  for (int i = 0; i < HOPPERS; i++) {
+    Hopper hopper = audit->line.hoppers[i];
+    ring.true_mg[i] = hopper.weight_mg;
+    ring.reading_mg[i] = hopper.weight_mg - hopper.weight_mg % 100;
+    ring.waited_ms[i] = audit->waited_ms[i];
+
+    uint64_t bit = UINT64_C(1) << i;
+    if (audit->line.now_ms < hopper.jammed_until_ms) {
+      ring.jammed |= bit;
+    } else if (ring.reading_mg[i] > 0) {
+      if (ring.waited_ms[i] > 2 * 60 * 1000) ring.thawed |= bit;
+      else ring.ready |= bit;
+    }
+  }
+  return ring;
+}
+
+static void check_bag(const Ring *ring, uint64_t gates, Shift *books) {
+  int64_t reading_mg = sum(ring->reading_mg, gates), true_mg = sum(ring->true_mg, gates);
+  EXPECT(books->limits.label_mg <= reading_mg && reading_mg <= books->limits.max_mg);
+  EXPECT(reading_mg <= true_mg && true_mg < reading_mg + HOPPERS * 100);
+  EXPECT(spy.topped_up == 0);
+
+  books->bags++;
+  books->packed_mg += true_mg;
+  books->expected_excess_mg += reading_mg - books->limits.label_mg;
+  books->misses_in_a_row = 0;
+}
+
+static int only_one(const Ring *ring, uint64_t hoppers) {
+  EXPECT(__builtin_popcountll(hoppers & ring->ready) == 1 && (hoppers & ~ring->ready) == 0);
+  return __builtin_ctzll(hoppers);
+}
+
+// The gates stay shut, except that every third miss in a row rejects the oldest load.
+static void check_miss(const Ring *ring, uint64_t gates, Shift *books) {
+  books->missed_cycles++;
+  books->misses_in_a_row++;
+
+  if (ring->ready == 0) {
+    EXPECT(gates == 0 && spy.topped_up == 0);
+  } else if (books->misses_in_a_row % 3 == 0) {
+    EXPECT(spy.topped_up == 0);
+    int oldest = only_one(ring, gates);
+    for (int i = 0; i < HOPPERS; i++) {
+      if (has(ring->ready, i)) EXPECT(ring->waited_ms[oldest] >= ring->waited_ms[i]);
+    }
+    books->cleared_mg += ring->true_mg[oldest];
+  } else {
+    EXPECT(gates == 0);
+    int lightest = only_one(ring, spy.topped_up);
+    for (int i = 0; i < HOPPERS; i++) {
+      if (has(ring->ready, i)) EXPECT(ring->reading_mg[lightest] <= ring->reading_mg[i]);
+    }
+  }
+}
+
+static void check_totals(const Audit *audit) {
+  const Shift *shift = &audit->shift, *books = &audit->books;
+  EXPECT(shift->limits.label_mg == books->limits.label_mg);
+  EXPECT(shift->limits.max_mg == books->limits.max_mg);
+  EXPECT(shift->bags == books->bags);
+  EXPECT(shift->packed_mg == books->packed_mg);
+  EXPECT(shift->expected_excess_mg == books->expected_excess_mg);
+  EXPECT(shift->missed_cycles == books->missed_cycles);
+  EXPECT(shift->misses_in_a_row == books->misses_in_a_row);
+  EXPECT(shift->thawed_mg == books->thawed_mg);
+  EXPECT(shift->cleared_mg == books->cleared_mg);
+
+  int64_t in_ring_mg = 0;
+  for (int i = 0; i < HOPPERS; i++) in_ring_mg += audit->line.hoppers[i].weight_mg;
+  EXPECT(audit->line.fed_mg == books->packed_mg + books->thawed_mg + books->cleared_mg + in_ring_mg);
+}
+
+// A load's wait starts when its hopper is refilled, and a top-up doesn't start it again.
+static void follow_loads(const Ring *ring, Audit *audit) {
+  for (int i = 0; i < HOPPERS; i++) {
+    Hopper hopper = audit->line.hoppers[i];
+    if (has(spy.opened, i) || (ring->true_mg[i] == 0 && !has(ring->jammed, i))) {
+      EXPECT(hopper.weight_mg > 0);
+      audit->waited_ms[i] = 0;
+    } else if (has(spy.topped_up, i)) {
+      EXPECT(hopper.weight_mg > ring->true_mg[i]);
+    } else {
+      EXPECT(hopper.weight_mg == ring->true_mg[i]);
+    }
+
+    audit->waited_ms[i] += 1000;
+    EXPECT(audit->line.now_ms - hopper.filled_at_ms == audit->waited_ms[i]);
+  }
+}
+
+Audit audit_new(Line line, dumplings_BagLimits limits) {
+  Audit audit = {.line = line, .shift = {.limits = limits}, .books = {.limits = limits}};
+  for (int i = 0; i < HOPPERS; i++) audit.waited_ms[i] = line.now_ms - line.hoppers[i].filled_at_ms;
+  return audit;
+}
+
+void audit_cycle(Audit *audit) {
+  Ring ring = look_at_ring(audit);
+  spy = (Spy){0};
+  EXPECT(run_cycle(&audit->line, &audit->shift) == NULL);
+
+  // Each thawed load is rejected, and no gate opens on a hopper that's jammed or empty.
+  EXPECT((spy.opened & ~ring.ready) == ring.thawed);
+  audit->books.thawed_mg += sum(ring.true_mg, ring.thawed);
+
+  uint64_t gates = spy.opened & ring.ready;
+  if (audit->shift.bags > audit->books.bags) {
+    check_bag(&ring, gates, &audit->books);
+  } else {
+    check_miss(&ring, gates, &audit->books);
+  }
+
+  check_totals(audit);
+  follow_loads(&ring, audit);
+}
