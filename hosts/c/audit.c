@@ -1,4 +1,5 @@
 #include "audit.h"
+#include <stdlib.h>
 #include "expect.h"
 #include "spy.h"
 
@@ -39,6 +40,49 @@ static Ring look_at_ring(const Audit *audit) {
     }
   }
   return ring;
+}
+
+static int by_longer_wait(const void *a, const void *b) {
+  int64_t first = *(const int64_t *)a, second = *(const int64_t *)b;
+  return (first < second) - (first > second);
+}
+
+// Lists the waits of these loads, oldest first, and then -1 for each of the other hoppers.
+static void list_waits(const Ring *ring, uint64_t gates, int64_t waits[HOPPERS]) {
+  for (int i = 0; i < HOPPERS; i++) waits[i] = has(gates, i) ? ring->waited_ms[i] : -1;
+  qsort(waits, HOPPERS, sizeof *waits, by_longer_wait);
+}
+
+static bool has_waited_longer(const Ring *ring, uint64_t a, uint64_t b) {
+  int64_t waits_a[HOPPERS], waits_b[HOPPERS];
+  list_waits(ring, a, waits_a);
+  list_waits(ring, b, waits_b);
+  for (int i = 0; i < HOPPERS; i++) {
+    if (waits_a[i] != waits_b[i]) return waits_a[i] > waits_b[i];
+  }
+  return false;
+}
+
+// Tries every combination, and returns the gates of the best allowed one, or 0 if nothing fits.
+static uint64_t best_gates(const Ring *ring, dumplings_BagLimits limits) {
+  static int64_t excess_mg[1 << HOPPERS];
+  excess_mg[0] = -limits.label_mg;
+  uint64_t best = 0, most_mg = limits.max_mg - limits.label_mg;
+  for (int i = 0; i < HOPPERS; i++) {
+    for (uint64_t others = 0; others < UINT64_C(1) << i; others++) {
+      uint64_t gates = others | UINT64_C(1) << i;
+      excess_mg[gates] = excess_mg[others] + ring->reading_mg[i];
+
+      // As an unsigned number, the excess of an underweight bag is over any limit.
+      uint64_t excess = (uint64_t)excess_mg[gates];
+      if (excess > most_mg || (gates & ~ring->ready) != 0) continue;
+      if (excess < most_mg || has_waited_longer(ring, gates, best)) {
+        best = gates;
+        most_mg = excess;
+      }
+    }
+  }
+  return best;
 }
 
 static void check_bag(const Ring *ring, uint64_t gates, Shift *books) {
@@ -132,7 +176,10 @@ void audit_cycle(Audit *audit) {
   audit->books.thawed_mg += sum(ring.true_mg, ring.thawed);
 
   uint64_t gates = spy.opened & ring.ready;
-  if (audit->shift.bags > audit->books.bags) {
+  uint64_t best = best_gates(&ring, audit->books.limits);
+  if (best != 0) {
+    EXPECT(sum(ring.reading_mg, gates) == sum(ring.reading_mg, best));
+    EXPECT(!has_waited_longer(&ring, best, gates));
     check_bag(&ring, gates, &audit->books);
   } else {
     check_miss(&ring, gates, &audit->books);

@@ -33,6 +33,27 @@ static Line line_with_equal_loads(int32_t weight_mg) {
   return line;
 }
 
+static void test_any_hopper_can_make_the_best_bag(void) {
+  for (int i = 0; i < HOPPERS; i++) {
+    Line line = line_with_equal_loads(500100);
+    set_load(&line, i, 500000, 0);
+    Audit audit = audit_new(line, usual_limits);
+    audit_cycle(&audit);
+    EXPECT(spy.opened == UINT64_C(1) << i && audit.shift.packed_mg == 500000);
+  }
+}
+
+// The waits are long and only a millisecond apart, so rounding or capping them would show.
+static void test_the_oldest_load_goes_first_from_any_hopper(void) {
+  for (int oldest = 0; oldest < HOPPERS; oldest++) {
+    Line line = line_new(1);
+    for (int i = 0; i < HOPPERS; i++) set_load(&line, i, 500000, i == oldest ? 119999 : 119998);
+    Audit audit = audit_new(line, usual_limits);
+    audit_cycle(&audit);
+    EXPECT(spy.opened == UINT64_C(1) << oldest && audit.shift.packed_mg == 500000);
+  }
+}
+
 // Four loads make 480 g and five make 600 g.
 static void test_a_top_up_gets_the_line_going(void) {
   dumplings_BagLimits limits = {.label_mg = 490000, .max_mg = 510000};
@@ -108,6 +129,8 @@ int main(void) {
   test_whole_shifts(usual_limits);
   test_whole_shifts((dumplings_BagLimits){.label_mg = 250000, .max_mg = 275000});
   test_whole_shifts((dumplings_BagLimits){.label_mg = 5000000, .max_mg = 5025000});
+  test_any_hopper_can_make_the_best_bag();
+  test_the_oldest_load_goes_first_from_any_hopper();
   test_a_top_up_gets_the_line_going();
   test_two_misses_top_up_the_lightest_and_the_third_rejects_the_oldest();
   test_overfull_hoppers_are_cleared();
