@@ -8,9 +8,8 @@ static int64_t waited_ms(const Line *line, int index) {
 // be packed. So could one in a hopper that's been jammed.
 static void reject_thawed(Line *line, Shift *shift) {
   for (int i = 0; i < HOPPERS; i++) {
-    if (line_is_in_service(line, i) && waited_ms(line, i) > THAWED_AFTER_MS) {
-      shift->thawed_mg += line_open_gate(line, i);
-    }
+    if (!line_is_in_service(line, i) || line_read_scale(line, i) <= 0) continue;
+    if (waited_ms(line, i) > THAWED_AFTER_MS) shift->thawed_mg += line_open_gate(line, i);
   }
 }
 

@@ -1,4 +1,5 @@
 // Tests the controller and the library together, on the simulated line.
+#include <stdlib.h>
 #include <string.h>
 #include "audit.h"
 #include "expect.h"
@@ -115,6 +116,35 @@ static void test_loads_that_thawed_in_a_jam_are_not_packed(void) {
   EXPECT(audit.shift.bags == 0 && audit.shift.thawed_mg == HOPPERS * 100000);
 }
 
+static void test_an_empty_hopper_has_nothing_to_thaw(void) {
+  Line line = line_with_equal_loads(600000);
+  set_load(&line, 6, 0, 120001);
+  Audit audit = audit_new(line, usual_limits);
+  audit_cycle(&audit);
+  EXPECT(spy.opened == 0);
+}
+
+#define ANY_OF(values) values[rand() % (sizeof values / sizeof *values)]
+
+// A real shift seldom has ties, many jams or a long run of misses. So few values make them common.
+static void test_odd_rings(void) {
+  static const int32_t weights_mg[] = {0, 100000, 100099, 250000, 255000, 400000, 510099, 510100};
+  static const int64_t waits_ms[] = {0, 1000, 1001, 119000, 120000, 120001, INT64_C(1) << 32};
+  static const int32_t slacks_mg[] = {0, 5000, 10000, 500000};
+  for (uint64_t seed = 0; seed < 5000; seed++) {
+    Line line = line_new(seed);
+    line.now_ms = INT64_C(5) << 30;  // Two months, which doesn't fit in 32 bits.
+    for (int i = 0; i < HOPPERS; i++) {
+      int32_t weight_mg = ANY_OF(weights_mg);
+      set_load(&line, i, weight_mg, ANY_OF(waits_ms));
+      bool is_jammed = (uint64_t)rand() % 4 < seed % 5;
+      if (is_jammed) line.hoppers[i].jammed_until_ms = line.now_ms + 1 + rand() % 8 * 999;
+    }
+    Audit audit = audit_new(line, (dumplings_BagLimits){500000, 500000 + ANY_OF(slacks_mg)});
+    run_cycles(&audit, 8);
+  }
+}
+
 static void test_bad_limits_stop_the_line(void) {
   Line line = line_new(1);
   Shift shift = {.limits = {.label_mg = 500000, .max_mg = 499999}};
@@ -126,9 +156,6 @@ static void test_bad_limits_stop_the_line(void) {
 }
 
 int main(void) {
-  test_whole_shifts(usual_limits);
-  test_whole_shifts((dumplings_BagLimits){.label_mg = 250000, .max_mg = 275000});
-  test_whole_shifts((dumplings_BagLimits){.label_mg = 5000000, .max_mg = 5025000});
   test_any_hopper_can_make_the_best_bag();
   test_the_oldest_load_goes_first_from_any_hopper();
   test_a_top_up_gets_the_line_going();
@@ -137,5 +164,10 @@ int main(void) {
   test_a_load_may_wait_two_minutes_and_no_longer();
   test_a_top_up_does_not_make_a_load_fresh();
   test_loads_that_thawed_in_a_jam_are_not_packed();
+  test_an_empty_hopper_has_nothing_to_thaw();
+  test_odd_rings();
   test_bad_limits_stop_the_line();
+  test_whole_shifts(usual_limits);
+  test_whole_shifts((dumplings_BagLimits){.label_mg = 250000, .max_mg = 275000});
+  test_whole_shifts((dumplings_BagLimits){.label_mg = 5000000, .max_mg = 5025000});
 }
