@@ -13,9 +13,9 @@ compile() {
 compile -o dist/pick_test hosts/c/pick_test.c
 dist/pick_test
 
-# The tests' copy of the controller reaches the line through hosts/c/spy.c.
+# The tests' copy of the controller reaches the line and the library through hosts/c/spy.c.
 cc $flags -Dline_open_gate=spy_open_gate -Dline_drop_dumpling=spy_drop_dumpling \
-  -c -o dist/spied_controller.o hosts/c/controller.c
+  -Ddumplings_try_pick=spy_try_pick -c -o dist/spied_controller.o hosts/c/controller.c
 audited_line='dist/spied_controller.o hosts/c/spy.c hosts/c/audit.c hosts/c/line.c'
 
 compile -o dist/controller_test hosts/c/controller_test.c $audited_line

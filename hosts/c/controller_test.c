@@ -145,14 +145,42 @@ static void test_odd_rings(void) {
   }
 }
 
-static void test_bad_limits_stop_the_line(void) {
-  Line line = line_new(1);
-  Shift shift = {.limits = {.label_mg = 500000, .max_mg = 499999}};
-  line_refill(&line, shift.limits.label_mg);
+// Returns why the line stopped, which it has to do with its gates shut and nothing booked.
+static const char *expect_stop(Line line, dumplings_BagLimits limits) {
+  Shift shift = {.limits = limits};
   spy = (Spy){0};
   const char *problem = run_cycle(&line, &shift);
-  EXPECT(problem != NULL && strstr(problem, "label weight") != NULL && shift.packed_mg == 0);
-  EXPECT(spy.opened == 0 && spy.topped_up == 0);
+  EXPECT(problem != NULL);
+  EXPECT(spy.opened == 0 && spy.topped_up == 0 && spy.blocks_held == 0);
+  EXPECT(memcmp(&shift, &(Shift){.limits = limits}, sizeof shift) == 0);
+  return problem;
+}
+
+static void test_bad_limits_stop_the_line(void) {
+  Line line = line_new(1);
+  line_refill(&line, 500000);
+  dumplings_BagLimits limits = {.label_mg = 500000, .max_mg = 499999};
+  EXPECT(strstr(expect_stop(line, limits), "label weight") != NULL);
+}
+
+// Whatever lies in the answer, even a bag that would have been right, it isn't acted on.
+static void test_a_pick_that_stops_stops_the_line(dumplings_TryStatus status) {
+  const dumplings_BagOrNoBag leftovers[] = {
+    {.kind = dumplings_BagOrNoBag_ok, .ok = {.gates = 0x1f}},
+    {.kind = dumplings_BagOrNoBag_failed, .failed = dumplings_NoBag_nothing_fits},
+  };
+  Line line = line_with_equal_loads(100000);
+  for (int i = 0; i < 2; i++) {
+    fault = (Fault){.picks_left = 0, .status = status, .leftovers = leftovers[i]};
+    const char *problem = expect_stop(line, usual_limits);
+    EXPECT(*problem != '\0' && strcmp(problem, dumplings_stopped()) == 0);
+  }
+
+  // With its memory back, the line can start again.
+  fault.picks_left = INT64_MAX;
+  Audit audit = audit_new(line, usual_limits);
+  audit_cycle(&audit);
+  EXPECT(audit.shift.bags == 1);
 }
 
 int main(void) {
@@ -167,6 +195,9 @@ int main(void) {
   test_an_empty_hopper_has_nothing_to_thaw();
   test_odd_rings();
   test_bad_limits_stop_the_line();
+  test_a_pick_that_stops_stops_the_line(dumplings_OUT_OF_MEMORY);
+  test_a_pick_that_stops_stops_the_line(dumplings_OUT_OF_STACK);
+  test_a_pick_that_stops_stops_the_line(dumplings_PANICKED);
   test_whole_shifts(usual_limits);
   test_whole_shifts((dumplings_BagLimits){.label_mg = 250000, .max_mg = 275000});
   test_whole_shifts((dumplings_BagLimits){.label_mg = 5000000, .max_mg = 5025000});

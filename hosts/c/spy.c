@@ -1,7 +1,9 @@
 #include "spy.h"
+#include <stdlib.h>
 #include "expect.h"
 
 Spy spy;
+Fault fault = {.picks_left = INT64_MAX};
 
 static void record_once(uint64_t *hoppers, int index) {
   EXPECT(0 <= index && index < HOPPERS && !(*hoppers >> index & 1));
@@ -16,4 +18,32 @@ int32_t spy_open_gate(Line *line, int index) {
 void spy_drop_dumpling(Line *line, int index) {
   record_once(&spy.topped_up, index);
   line_drop_dumpling(line, index);
+}
+
+static void *allocate(void *context, size_t size) {
+  (void)context;
+  if (fault.picks_left == 0) return NULL;
+  spy.blocks_held++;
+  return malloc(size);
+}
+
+static void release(void *context, void *block) {
+  (void)context;
+  spy.blocks_held--;
+  free(block);
+}
+
+dumplings_TryStatus spy_try_pick(dumplings_Heap *heap, dumplings_HopperSlice ring,
+                                 const dumplings_BagLimits *limits, dumplings_BagOrNoBag *answer) {
+  heap->allocate = allocate;
+  heap->release = release;
+  dumplings_TryStatus status = dumplings_try_pick(heap, ring, limits, answer);
+  if (fault.picks_left > 0) {
+    fault.picks_left--;
+    return status;
+  }
+
+  EXPECT(status == dumplings_OUT_OF_MEMORY);
+  *answer = fault.leftovers;
+  return fault.status;
 }

@@ -1,14 +1,26 @@
-// Records what the controller does to the line. test/hosts.sh builds the tests' copy of
-// controller.c so that it calls these functions, and each passes the call on.
+// Records what the controller does to the line, and can make its pick stop. test/hosts.sh builds the
+// tests' copy of controller.c so that it calls these functions, and each passes the call on.
 #pragma once
+#include "dumplings.h"
 #include "line.h"
 
 typedef struct {
   uint64_t opened;     // Bit i says that hopper i's gate opened.
   uint64_t topped_up;  // Bit i says that hopper i was given one more dumpling.
+  int blocks_held;     // Those that the library allocated, and that haven't been freed.
 } Spy;
 
+// Once `picks_left` is down to zero, the library is refused all memory, so that it really stops.
+typedef struct {
+  int64_t picks_left;
+  dumplings_TryStatus status;      // What the controller is then told.
+  dumplings_BagOrNoBag leftovers;  // What it finds in the answer that was never written.
+} Fault;
+
 extern Spy spy;
+extern Fault fault;
 
 int32_t spy_open_gate(Line *line, int index);
 void spy_drop_dumpling(Line *line, int index);
+dumplings_TryStatus spy_try_pick(dumplings_Heap *heap, dumplings_HopperSlice ring,
+                                 const dumplings_BagLimits *limits, dumplings_BagOrNoBag *answer);
