@@ -26,6 +26,28 @@ dist/shift > dist/report.txt
 grep -q '^Gave away .* g a bag' dist/report.txt
 dist/shift 500 510 1 | cmp - dist/report.txt
 
+# Every figure in the report agrees with an audit of the same shift. In the last three, most cycles
+# miss, every cycle does, and the giveaway is large enough to show what its percentage is of.
+compile -o dist/report_test hosts/c/report_test.c $audited_line
+for arguments in '500 510 1' '1000 1020 7' '5000 5000 2' '250 255 3' '10 12 1' '30 100 4'; do
+  dist/report_test $arguments > dist/audited.txt
+  dist/shift $arguments > dist/printed.txt
+  diff dist/audited.txt dist/printed.txt
+done
+
+# README.md shows how the usual report ends.
+sed -n '/^    Packed /,/^    Rejected /s/^    //p' README.md > dist/readme.txt
+tail -n 4 dist/report.txt | diff dist/readme.txt -
+
+# A shift that runs out of memory in its second hour says so, and reports what it packed until then.
+compile -o dist/starved_shift -DPICKS_LEFT=5000 hosts/c/shift.c $audited_line
+status=0
+dist/starved_shift > dist/printed.txt 2> dist/stopped.txt || status=$?
+[ "$status" -eq 1 ]
+grep -q '^The line stopped with its gates shut: .' dist/stopped.txt
+dist/report_test 500 510 1 5000 > dist/audited.txt
+diff dist/audited.txt dist/printed.txt
+
 # No dumpling is as light as this bag.
 dist/shift 10 12 | grep -q '^Packed 0 bags'
 

@@ -170,7 +170,7 @@ void audit_cycle(Audit *audit) {
   Ring ring = look_at_ring(audit);
   spy = (Spy){0};
   EXPECT(run_cycle(&audit->line, &audit->shift) == NULL);
-  EXPECT(spy.blocks_held == 0);
+  EXPECT(!spy.has_repeated && spy.blocks_held == 0);
 
   // Each thawed load is rejected, and no gate opens on a hopper that's jammed or empty.
   EXPECT((spy.opened & ~ring.ready) == ring.thawed);

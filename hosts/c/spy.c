@@ -2,21 +2,27 @@
 #include <stdlib.h>
 #include "expect.h"
 
-Spy spy;
-Fault fault = {.picks_left = INT64_MAX};
+// A program that knows nothing of the spy can be built to run out of memory after this many picks.
+#ifndef PICKS_LEFT
+#define PICKS_LEFT INT64_MAX
+#endif
 
-static void record_once(uint64_t *hoppers, int index) {
-  EXPECT(0 <= index && index < HOPPERS && !(*hoppers >> index & 1));
+Spy spy;
+Fault fault = {.picks_left = PICKS_LEFT, .status = dumplings_OUT_OF_MEMORY};
+
+static void record(uint64_t *hoppers, int index) {
+  EXPECT(0 <= index && index < HOPPERS);
+  if (*hoppers >> index & 1) spy.has_repeated = true;
   *hoppers |= UINT64_C(1) << index;
 }
 
 int32_t spy_open_gate(Line *line, int index) {
-  record_once(&spy.opened, index);
+  record(&spy.opened, index);
   return line_open_gate(line, index);
 }
 
 void spy_drop_dumpling(Line *line, int index) {
-  record_once(&spy.topped_up, index);
+  record(&spy.topped_up, index);
   line_drop_dumpling(line, index);
 }
 

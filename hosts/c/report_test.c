@@ -1,0 +1,58 @@
+// Prints the report that `shift LABEL_GRAMS MAX_GRAMS SEED` should, for test/hosts.sh to compare.
+// Its figures are from the audit's books, with the giveaway added up a bag at a time. A fourth
+// argument ends the shift after that many cycles.
+#include <stdio.h>
+#include <stdlib.h>
+#include "audit.h"
+#include "expect.h"
+
+typedef struct {
+  long long bags, misses, giveaway_mg;
+} Tally;
+
+static double grams(int64_t mg) { return (double)mg / 1000; }
+static double kilograms(int64_t mg) { return (double)mg / 1000000; }
+
+static void count_cycle(Tally *tally, int64_t bag_mg, int32_t label_mg) {
+  if (bag_mg == 0) {
+    tally->misses++;
+  } else {
+    tally->bags++;
+    tally->giveaway_mg += bag_mg - label_mg;
+  }
+}
+
+int main(int argc, char **argv) {
+  EXPECT(argc == 4 || argc == 5);
+  int label_g = atoi(argv[1]), cycles = argc == 5 ? atoi(argv[4]) : 8 * 3600;
+  dumplings_BagLimits limits = {.label_mg = label_g * 1000, .max_mg = atoi(argv[2]) * 1000};
+  Line line = line_new(strtoull(argv[3], NULL, 10));
+  line_refill(&line, limits.label_mg);
+  Audit audit = audit_new(line, limits);
+  const Shift *books = &audit.books;
+
+  puts("Hour   Bags  Missed   Given away");
+  Tally hour = {0}, all = {0};
+  for (int cycle = 1; cycle <= cycles; cycle++) {
+    int64_t packed_before_mg = books->packed_mg;
+    audit_cycle(&audit);
+    count_cycle(&hour, books->packed_mg - packed_before_mg, limits.label_mg);
+    count_cycle(&all, books->packed_mg - packed_before_mg, limits.label_mg);
+    if (cycle % 3600 == 0) {
+      printf("%4d %6lld %7lld %10.0f g\n", cycle / 3600, hour.bags, hour.misses,
+             grams(hour.giveaway_mg));
+      hour = (Tally){0};
+    }
+  }
+
+  printf("\nPacked %lld bags of %d g, %.1f kg in all.\n", all.bags, label_g,
+         kilograms(books->packed_mg));
+  if (all.bags > 0) {
+    printf("Gave away %.2f kg, which is %.2f g a bag or %.2f%%. The scales expected %.2f kg.\n",
+           kilograms(all.giveaway_mg), grams(all.giveaway_mg) / all.bags,
+           100.0 * all.giveaway_mg / books->packed_mg, kilograms(books->expected_excess_mg));
+  }
+  printf("Nothing fitted in %lld cycles.\n", all.misses);
+  printf("Rejected %.2f kg to get going again, and %.2f kg that had thawed.\n",
+         kilograms(books->cleared_mg), kilograms(books->thawed_mg));
+}
