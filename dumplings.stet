@@ -28,7 +28,7 @@ pub type NoBag =
 
 // Chooses the hoppers that fill a bag with the least giveaway. If several combinations tie, it
 // takes the one with the oldest load, then the second oldest, and so on.
-export fn pick(ring: [Hopper], limits: BagLimits) -> Bag fails NoBag {
+export fn pick(ring: [Hopper], limits: BagLimits) -> Bag fails NoBag uses nothing {
   // No bag is under the label weight, or over the maximum.
   claim if succeeds {
     limits.label_mg <= bag_weight(ring, result.gates) <= limits.max_mg
@@ -69,6 +69,15 @@ export fn pick(ring: [Hopper], limits: BagLimits) -> Bag fails NoBag {
   claim (fails :bad_limits) == (ring.size <= 40 and not 0 < limits.label_mg <= limits.max_mg)
   claim if fails :nothing_fits {
     every gates: u64 { not is_allowed(ring, gates, limits.label_mg, limits.max_mg) }
+  }
+
+  // The line never misses a bag that it could have filled, whatever refusals are added later.
+  claim every gates: u64 {
+    if ring.size <= 40
+        and limits.label_mg > 0
+        and is_allowed(ring, gates, limits.label_mg, limits.max_mg) {
+      succeeds
+    }
   }
 
   // The excess is what the opened hoppers weigh, less the label weight.
