@@ -26,10 +26,11 @@ dist/shift > dist/report.txt
 grep -q '^Gave away .* g a bag' dist/report.txt
 dist/shift 500 510 1 | cmp - dist/report.txt
 
-# Every figure in the report agrees with an audit of the same shift. In the last three, most cycles
-# miss, every cycle does, and the giveaway is large enough to show what its percentage is of.
+# Every figure in the report agrees with an audit of the same shift. After two ordinary shifts come
+# two that mostly miss, one that always does, one with much giveaway, and the largest bag.
 compile -o dist/report_test hosts/c/report_test.c $audited_line
-for arguments in '500 510 1' '1000 1020 7' '5000 5000 2' '250 255 3' '10 12 1' '30 100 4'; do
+for arguments in '500 510 1' '1000 1020 7' '5000 5000 2' '250 255 3' '10 12 1' '30 100 4' \
+  '2147483 2147483 5'; do
   dist/report_test $arguments > dist/audited.txt
   dist/shift $arguments > dist/printed.txt
   diff dist/audited.txt dist/printed.txt

@@ -139,7 +139,8 @@ static void check_totals(const Audit *audit) {
 
   int64_t in_ring_mg = 0;
   for (int i = 0; i < HOPPERS; i++) in_ring_mg += audit->line.hoppers[i].weight_mg;
-  EXPECT(audit->line.fed_mg == books->packed_mg + books->thawed_mg + books->cleared_mg + in_ring_mg);
+  int64_t rejected_mg = books->thawed_mg + books->cleared_mg;
+  EXPECT(audit->line.fed_mg == books->packed_mg + rejected_mg + in_ring_mg);
 }
 
 // A load's wait starts when its hopper is refilled, and a top-up doesn't start it again.

@@ -1,5 +1,5 @@
-// Records what the controller does to the line, and can make its pick stop. test/hosts.sh builds the
-// tests' copy of controller.c so that it calls these functions, and each passes the call on.
+// Records what the controller does to the line, and can make its pick stop. test/hosts.sh builds
+// the tests' copy of controller.c so that it calls these functions, and each passes the call on.
 #pragma once
 #include "dumplings.h"
 #include "line.h"
