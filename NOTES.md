@@ -8,6 +8,8 @@
   waits would let several fresh loads go ahead of one that's about to thaw.
 - **How many hoppers can a ring have?** The spec gives no number, but the search can double in time
   and memory with every two hoppers. More than 40 are refused, so that no call overruns a cycle.
+- **May recovery reject a load, when "the gates stay shut"?** Taken as yes, since the spec leaves
+  recovery to the builder: nothing goes into the bag, but a gate may open over the reject chute.
 
 ## Rules that must always hold
 1. No bag is under the label weight, or over the maximum.
@@ -16,6 +18,9 @@
 4. When two tie, the dumplings that have waited longest go first.
 5. The library says that nothing fits only when nothing does, and then the gates stay shut.
 6. The excess that's reported is what the opened hoppers weigh, less the label weight.
+7. The controller never acts on a pick that didn't return. The line stops, and says why.
+8. The report's giveaway is what the bags really weigh, less their labels, and all the food that
+   left the ring is booked as packed or rejected.
 
 ## Other rules
 - A hopper that reads zero or less is empty, and is never opened. An empty scale can drift below
@@ -26,4 +31,6 @@
   applies to the readings, and the true weight may pass it by that rounding.
 - When nothing fits, no gate opens over the bag. The controller adds a dumpling to the lightest
   hopper, and on every third miss in a row it sends the oldest load down the reject chute instead.
+  It only chooses among loaded hoppers in service, and a filled bag ends the run of misses.
+- A load has waited since its first dumpling fell, so a top-up doesn't make it fresh.
 - The controller rejects a load that has waited over two minutes, once its hopper is in service.

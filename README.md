@@ -71,16 +71,37 @@ These hold for every call that has enough memory. Weights here are the readings 
 - No other allowed combination would have given away less.
 - No combination of the same weight has waited longer, going by the oldest load, then the second
   oldest, and so on.
-- It says that nothing fits only when nothing does. Otherwise it refuses only a ring of over 40
-  hoppers, or a label weight that isn't above zero or is above the maximum.
+- It says that nothing fits only when nothing does. If something fits, it picks a bag, unless the
+  ring has over 40 hoppers or the label weight isn't above zero.
 - The excess is what the opened hoppers weigh, less the label weight.
 - The call ends, and doesn't panic.
 
-The claims are on `pick` in dumplings.stet, their terms are in rules.stet, and the lemmas are in proofs/.
+The claims are on `pick` in dumplings.stet, their terms are in rules.stet, and the lemmas are in
+proofs/. The compiler also checks that a pick uses no clock, chance or other outside state.
+
+The proofs stop where C begins. They don't say that the ring which was passed in is the real one, or
+that the answer is obeyed.
 
 ## What's only tested
-Everything in C is only tested, by test/hosts.sh: passing values in and out, the memory that a call
-takes, and the controller. So it's a test, and no proof, that the controller opens just the chosen
-gates, keeps them shut when nothing fits, recovers, rejects thawed loads and accounts for all the
-food. The times above are only measured. dumplings.tests also compares the picker with a model that
-tries every combination.
+Everything in C is only tested, by test/hosts.sh.
+- **The library, from C:** passing values in and out, and the memory that the largest search takes.
+- **The controller.** hosts/c/audit.c follows every cycle of 30 whole shifts and of 5,000 odd rings.
+  It sees each gate open, times the loads, tries every combination and keeps its own books. It
+  checks that:
+  - each bag is the best that the real ring allowed, by giveaway and then by waits
+  - when nothing fits, the gates stay shut, apart from the rejects that NOTES.md gives
+  - the right hopper is topped up or rejected, on the right miss, and a top-up doesn't renew a load
+  - loads are rejected as thawed after two minutes, and no sooner
+  - a jammed or empty hopper stays shut, and all the food is accounted for
+- **Stopping.** After bad limits, or a pick that runs out of memory, the line stops, and nothing is
+  packed or topped up.
+- **The report.** Each figure is compared with the audit's for seven shifts, and one that stops
+  early. The lines shown above are compared too.
+
+The simulated line has no separate bag and reject chute, so the tests tell where a load went by how
+it was booked. The times above are only measured. dumplings.tests also compares the picker with a
+model that tries every combination.
+
+## What's checked at run time
+The controller checks that each call returned before it reads the answer. It doesn't check the bag
+again, and relies on the proofs for that.
