@@ -124,6 +124,20 @@ static void test_an_empty_hopper_has_nothing_to_thaw(void) {
   EXPECT(spy.opened == 0);
 }
 
+static void test_a_thawed_load_stays_out_of_the_bag(void) {
+  Line line = line_with_equal_loads(100000);
+  set_load(&line, 3, 130000, 120001);
+  Audit audit = audit_new(line, usual_limits);
+  audit_cycle(&audit);
+  EXPECT(audit.shift.bags == 1 && audit.line.bagged_mg == 500000);
+}
+
+static void test_nothing_reaches_the_bag_while_nothing_fits(void) {
+  Audit audit = audit_new(line_with_equal_loads(600000), usual_limits);
+  run_cycles(&audit, 3);
+  EXPECT(audit.shift.cleared_mg > 0 && audit.line.bagged_mg == 0);
+}
+
 #define ANY_OF(values) values[rand() % (sizeof values / sizeof *values)]
 
 // A real shift seldom has ties, many jams or a long run of misses. So few values make them common.
@@ -193,6 +207,8 @@ int main(void) {
   test_a_top_up_does_not_make_a_load_fresh();
   test_loads_that_thawed_in_a_jam_are_not_packed();
   test_an_empty_hopper_has_nothing_to_thaw();
+  test_a_thawed_load_stays_out_of_the_bag();
+  test_nothing_reaches_the_bag_while_nothing_fits();
   test_odd_rings();
   test_bad_limits_stop_the_line();
   test_a_pick_that_stops_stops_the_line(dumplings_OUT_OF_MEMORY);

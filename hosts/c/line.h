@@ -14,7 +14,8 @@ typedef struct {
 typedef struct {
   Hopper hoppers[HOPPERS];
   int64_t now_ms;
-  int64_t fed_mg;  // All the food that has entered the ring.
+  int64_t fed_mg;     // All the food that has entered the ring.
+  int64_t bagged_mg;  // All the food that has fallen into a bag.
   int32_t typical_dumpling_mg;
   uint64_t random_state;
 } Line;
