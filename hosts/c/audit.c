@@ -89,7 +89,7 @@ static void check_bag(const Ring *ring, uint64_t gates, Shift *books) {
   int64_t reading_mg = sum(ring->reading_mg, gates), true_mg = sum(ring->true_mg, gates);
   EXPECT(books->limits.label_mg <= reading_mg && reading_mg <= books->limits.max_mg);
   EXPECT(reading_mg <= true_mg && true_mg < reading_mg + HOPPERS * 100);
-  EXPECT(spy.topped_up == 0);
+  EXPECT(spy.bagged == gates && spy.topped_up == 0);
 
   books->bags++;
   books->packed_mg += true_mg;
@@ -104,6 +104,7 @@ static int only_one(const Ring *ring, uint64_t hoppers) {
 
 // The gates stay shut, except that every third miss in a row rejects the oldest load.
 static void check_miss(const Ring *ring, uint64_t gates, Shift *books) {
+  EXPECT(spy.bagged == 0);
   books->missed_cycles++;
   books->misses_in_a_row++;
 
@@ -136,6 +137,7 @@ static void check_totals(const Audit *audit) {
   EXPECT(shift->misses_in_a_row == books->misses_in_a_row);
   EXPECT(shift->thawed_mg == books->thawed_mg);
   EXPECT(shift->cleared_mg == books->cleared_mg);
+  EXPECT(audit->line.bagged_mg == books->packed_mg);
 
   int64_t in_ring_mg = 0;
   for (int i = 0; i < HOPPERS; i++) in_ring_mg += audit->line.hoppers[i].weight_mg;

@@ -170,6 +170,16 @@ static const char *expect_stop(Line line, dumplings_BagLimits limits) {
   return problem;
 }
 
+// Thawed loads are rejected before the pick, so a cycle that stops may already have done that.
+static void test_a_cycle_that_stops_keeps_thawed_loads_out_of_the_bag(void) {
+  Line line = line_with_equal_loads(100000);
+  set_load(&line, 3, 130000, 120001);
+  Shift shift = {.limits = {.label_mg = 500000, .max_mg = 499999}};
+  spy = (Spy){0};
+  EXPECT(run_cycle(&line, &shift) != NULL);
+  EXPECT(spy.opened == 1 << 3 && shift.thawed_mg == 130000 && line.bagged_mg == 0);
+}
+
 static void test_bad_limits_stop_the_line(void) {
   Line line = line_new(1);
   line_refill(&line, 500000);
@@ -210,6 +220,7 @@ int main(void) {
   test_a_thawed_load_stays_out_of_the_bag();
   test_nothing_reaches_the_bag_while_nothing_fits();
   test_odd_rings();
+  test_a_cycle_that_stops_keeps_thawed_loads_out_of_the_bag();
   test_bad_limits_stop_the_line();
   test_a_pick_that_stops_stops_the_line(dumplings_OUT_OF_MEMORY);
   test_a_pick_that_stops_stops_the_line(dumplings_OUT_OF_STACK);

@@ -18,7 +18,10 @@ static void record(uint64_t *hoppers, int index) {
 
 int32_t spy_open_gate(Line *line, int index) {
   record(&spy.opened, index);
-  return line_open_gate(line, index);
+  int64_t bagged_before_mg = line->bagged_mg;
+  int32_t weight_mg = line_open_gate(line, index);
+  if (line->bagged_mg != bagged_before_mg) spy.bagged |= UINT64_C(1) << index;
+  return weight_mg;
 }
 
 void spy_drop_dumpling(Line *line, int index) {

@@ -6,6 +6,7 @@
 
 typedef struct {
   uint64_t opened;     // Bit i says that hopper i's gate opened.
+  uint64_t bagged;     // Bit i says that hopper i's load fell into the bag.
   uint64_t topped_up;  // Bit i says that hopper i was given one more dumpling.
   bool has_repeated;   // Whether one of those happened twice to the same hopper.
   int blocks_held;     // Those that the library allocated, and that haven't been freed.
