@@ -21,6 +21,7 @@
 7. The controller never acts on a pick that didn't return. The line stops, and says why.
 8. The report's giveaway is what the bags really weigh, less their labels, and all the food that
    left the ring is booked as packed or rejected.
+9. Only the loads that were picked fall into the bag. A rejected load goes down the reject chute.
 
 ## Other rules
 - A hopper that reads zero or less is empty, and is never opened. An empty scale can drift below
@@ -34,3 +35,4 @@
   It only chooses among loaded hoppers in service, and a filled bag ends the run of misses.
 - A load has waited since its first dumpling fell, so a top-up doesn't make it fresh.
 - The controller rejects a load that has waited over two minutes, once its hopper is in service.
+  It does so before the pick, and so even in a cycle that then stops the line.

@@ -89,6 +89,7 @@ Everything in C is only tested, by test/hosts.sh.
   It sees each gate open, times the loads, tries every combination and keeps its own books. It
   checks that:
   - each bag is the best that the real ring allowed, by giveaway and then by waits
+  - only that bag's loads fall into it, and rejected ones never do
   - when nothing fits, the gates stay shut, apart from the rejects that NOTES.md gives
   - the right hopper is topped up or rejected, on the right miss, and a top-up doesn't renew a load
   - loads are rejected as thawed after two minutes, and no sooner
@@ -98,9 +99,8 @@ Everything in C is only tested, by test/hosts.sh.
 - **The report.** Each figure is compared with the audit's for seven shifts, and one that stops
   early. The lines shown above are compared too.
 
-The simulated line has no separate bag and reject chute, so the tests tell where a load went by how
-it was booked. The times above are only measured. dumplings.tests also compares the picker with a
-model that tries every combination.
+The times above are only measured. dumplings.tests also compares the picker with a model that tries
+every combination.
 
 ## What's checked at run time
 The controller checks that each call returned before it reads the answer. It doesn't check the bag

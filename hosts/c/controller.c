@@ -9,7 +9,9 @@ static int64_t waited_ms(const Line *line, int index) {
 static void reject_thawed(Line *line, Shift *shift) {
   for (int i = 0; i < HOPPERS; i++) {
     if (!line_is_in_service(line, i) || line_read_scale(line, i) <= 0) continue;
-    if (waited_ms(line, i) > THAWED_AFTER_MS) shift->thawed_mg += line_open_gate(line, i);
+    if (waited_ms(line, i) > THAWED_AFTER_MS) {
+      shift->thawed_mg += line_open_gate(line, i, INTO_REJECT_CHUTE);
+    }
   }
 }
 
@@ -25,7 +27,7 @@ static void read_ring(const Line *line, dumplings_Hopper ring[HOPPERS]) {
 
 static void fill_bag(Line *line, Shift *shift, dumplings_Bag bag) {
   for (int i = 0; i < HOPPERS; i++) {
-    if (bag.gates >> i & 1) shift->packed_mg += line_open_gate(line, i);
+    if (bag.gates >> i & 1) shift->packed_mg += line_open_gate(line, i, INTO_BAG);
   }
   shift->bags++;
   shift->expected_excess_mg += bag.excess_mg;
@@ -47,7 +49,7 @@ static void recover(Line *line, Shift *shift, const dumplings_Hopper ring[HOPPER
   if (lightest < 0) return;
 
   if (shift->misses_in_a_row % MISSES_BEFORE_REJECTING == 0) {
-    shift->cleared_mg += line_open_gate(line, oldest);
+    shift->cleared_mg += line_open_gate(line, oldest, INTO_REJECT_CHUTE);
   } else {
     line_drop_dumpling(line, lightest);
   }

@@ -47,10 +47,10 @@ void line_refill(Line *line, int32_t bag_mg) {
   }
 }
 
-int32_t line_open_gate(Line *line, int index) {
+int32_t line_open_gate(Line *line, int index, Destination destination) {
   int32_t weight_mg = line->hoppers[index].weight_mg;
   line->hoppers[index].weight_mg = 0;
-  line->bagged_mg += weight_mg;
+  if (destination == INTO_BAG) line->bagged_mg += weight_mg;
   return weight_mg;
 }
 

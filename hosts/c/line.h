@@ -1,4 +1,5 @@
-// The simulated hardware: a feeder, and a ring of hoppers that each have a scale and a gate.
+// The simulated hardware: a feeder, and a ring of hoppers that each have a scale and a gate. A gate
+// opens over either the bag or the reject chute.
 #pragma once
 #include <stdbool.h>
 #include <stdint.h>
@@ -20,6 +21,8 @@ typedef struct {
   uint64_t random_state;
 } Line;
 
+typedef enum { INTO_BAG, INTO_REJECT_CHUTE } Destination;
+
 // Returns a line with empty hoppers. The same seed always makes the same dumplings and jams.
 Line line_new(uint64_t seed);
 
@@ -33,8 +36,8 @@ void line_refill(Line *line, int32_t bag_mg);
 
 void line_drop_dumpling(Line *line, int index);
 
-// Empties a hopper, into the bag or the reject chute, and returns the true weight that fell.
-int32_t line_open_gate(Line *line, int index);
+// Empties a hopper, and returns the true weight that fell.
+int32_t line_open_gate(Line *line, int index, Destination destination);
 
 // Lets a cycle's time pass, in which a hopper may jam.
 void line_wait_for_next_cycle(Line *line);

@@ -16,10 +16,10 @@ static void record(uint64_t *hoppers, int index) {
   *hoppers |= UINT64_C(1) << index;
 }
 
-int32_t spy_open_gate(Line *line, int index) {
+int32_t spy_open_gate(Line *line, int index, Destination destination) {
   record(&spy.opened, index);
   int64_t bagged_before_mg = line->bagged_mg;
-  int32_t weight_mg = line_open_gate(line, index);
+  int32_t weight_mg = line_open_gate(line, index, destination);
   if (line->bagged_mg != bagged_before_mg) spy.bagged |= UINT64_C(1) << index;
   return weight_mg;
 }

@@ -22,7 +22,7 @@ typedef struct {
 extern Spy spy;
 extern Fault fault;
 
-int32_t spy_open_gate(Line *line, int index);
+int32_t spy_open_gate(Line *line, int index, Destination destination);
 void spy_drop_dumpling(Line *line, int index);
 dumplings_TryStatus spy_try_pick(dumplings_Heap *heap, dumplings_HopperSlice ring,
                                  const dumplings_BagLimits *limits, dumplings_BagOrNoBag *answer);
