@@ -49,6 +49,24 @@ grep -q '^The line stopped with its gates shut: .' dist/stopped.txt
 dist/report_test 500 510 1 5000 > dist/audited.txt
 diff dist/audited.txt dist/printed.txt
 
+# A report that can't be written is a failure, however the shift ended. A terminal is written to a
+# line at a time, as with stdbuf, so there the failure comes before the final flush.
+expect_lost_report() {
+  status=0
+  "$@" 2> dist/lost.txt || status=$?
+  [ "$status" -eq 1 ]
+  grep -q "^The report couldn't be written" dist/lost.txt
+}
+
+for program in dist/shift dist/starved_shift; do
+  expect_lost_report $program > /dev/full
+  expect_lost_report stdbuf -oL $program > /dev/full
+  expect_lost_report $program >&-
+done
+
+# In a log of both outputs, the reason for a stop comes after the report.
+dist/starved_shift 2>&1 | tail -n 1 | cmp - dist/stopped.txt
+
 # No dumpling is as light as this bag.
 dist/shift 10 12 | grep -q '^Packed 0 bags'
 
