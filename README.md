@@ -64,6 +64,8 @@ of 500 to 510 g, and the report ends:
     Nothing fitted in 91 cycles.
     Rejected 1.73 kg to get going again, and 1.83 kg that had thawed.
 
+It exits with 1 if the line stops or the report can't be written, and with 2 for bad arguments.
+
 ## What's proved
 These hold for every call that has enough memory. Weights here are the readings that were passed in.
 - No bag is under the label weight, or over the maximum.
@@ -97,7 +99,7 @@ Everything in C is only tested, by test/hosts.sh.
 - **Stopping.** After bad limits, or a pick that runs out of memory, the line stops, and nothing is
   packed or topped up.
 - **The report.** Each figure is compared with the audit's for seven shifts, and one that stops
-  early. The lines shown above are compared too.
+  early. The lines shown above are compared too. A report that can't be written is a failure.
 
 The times above are only measured. dumplings.tests also compares the picker with a model that tries
 every combination.

@@ -37,6 +37,15 @@ static void print_totals(const Shift *shift) {
          shift->cleared_mg / 1e6, shift->thawed_mg / 1e6);
 }
 
+// Prints the totals, and the problem if one stopped the line. Returns the exit status.
+static int end_shift(const Shift *shift, const char *problem) {
+  print_totals(shift);
+  bool is_written = fflush(stdout) == 0 && !ferror(stdout);
+  if (!is_written) fprintf(stderr, "The report couldn't be written.\n");
+  if (problem != NULL) fprintf(stderr, "The line stopped with its gates shut: %s\n", problem);
+  return is_written && problem == NULL ? 0 : 1;
+}
+
 int main(int argc, char **argv) {
   long long label_g = 500, max_g = 510, seed = 1;
   if (argc == 2 || argc > 4 ||
@@ -58,13 +67,9 @@ int main(int argc, char **argv) {
     Shift before = shift;
     for (int cycle = 0; cycle < CYCLES_PER_HOUR; cycle++) {
       const char *problem = run_cycle(&line, &shift);
-      if (problem != NULL) {
-        print_totals(&shift);
-        fprintf(stderr, "The line stopped with its gates shut: %s\n", problem);
-        return 1;
-      }
+      if (problem != NULL) return end_shift(&shift, problem);
     }
     print_hour(hour, &before, &shift);
   }
-  print_totals(&shift);
+  return end_shift(&shift, NULL);
 }
