@@ -45,7 +45,7 @@ compile -o dist/starved_shift -DPICKS_LEFT=5000 hosts/c/shift.c $audited_line
 status=0
 dist/starved_shift > dist/printed.txt 2> dist/stopped.txt || status=$?
 [ "$status" -eq 1 ]
-grep -q '^The line stopped with its gates shut: .' dist/stopped.txt
+grep -qx 'The line stopped with its gates shut: the picker ran out of memory' dist/stopped.txt
 dist/report_test 500 510 1 5000 > dist/audited.txt
 diff dist/audited.txt dist/printed.txt
 
