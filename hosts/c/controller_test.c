@@ -187,8 +187,22 @@ static void test_bad_limits_stop_the_line(void) {
   EXPECT(strstr(expect_stop(line, limits), "label weight") != NULL);
 }
 
-// Whatever lies in the answer, even a bag that would have been right, it isn't acted on.
-static void test_a_pick_that_stops_stops_the_line(dumplings_TryStatus status) {
+// That includes every refusal that a later library could add.
+static void test_each_refusal_stops_the_line_with_its_own_reason(void) {
+  for (int refusal = 0; refusal <= UINT8_MAX; refusal++) {
+    if (refusal == dumplings_NoBag_nothing_fits) continue;
+    dumplings_BagOrNoBag answer = {.kind = dumplings_BagOrNoBag_failed, .failed = refusal};
+    fault = (Fault){.picks_left = 0, .status = dumplings_RETURNED, .leftovers = answer};
+    const char *problem = expect_stop(line_with_equal_loads(100000), usual_limits);
+    EXPECT((strstr(problem, "label weight") != NULL) == (refusal == dumplings_NoBag_bad_limits));
+    EXPECT((strstr(problem, "too many") != NULL) == (refusal == dumplings_NoBag_too_many_hoppers));
+  }
+  fault.picks_left = INT64_MAX;
+}
+
+// Whatever lies in the answer, even a bag that would have been right, it isn't acted on. With no
+// `reason`, the library's own is expected, since only that can say what a panic was about.
+static void test_a_pick_that_stops_stops_the_line(dumplings_TryStatus status, const char *reason) {
   const dumplings_BagOrNoBag leftovers[] = {
     {.kind = dumplings_BagOrNoBag_ok, .ok = {.gates = 0x1f}},
     {.kind = dumplings_BagOrNoBag_failed, .failed = dumplings_NoBag_nothing_fits},
@@ -197,7 +211,7 @@ static void test_a_pick_that_stops_stops_the_line(dumplings_TryStatus status) {
   for (int i = 0; i < 2; i++) {
     fault = (Fault){.picks_left = 0, .status = status, .leftovers = leftovers[i]};
     const char *problem = expect_stop(line, usual_limits);
-    EXPECT(*problem != '\0' && strcmp(problem, dumplings_stopped()) == 0);
+    EXPECT(*problem != '\0' && strcmp(problem, reason ? reason : dumplings_stopped()) == 0);
   }
 
   // With its memory back, the line can start again.
@@ -222,9 +236,10 @@ int main(void) {
   test_odd_rings();
   test_a_cycle_that_stops_keeps_thawed_loads_out_of_the_bag();
   test_bad_limits_stop_the_line();
-  test_a_pick_that_stops_stops_the_line(dumplings_OUT_OF_MEMORY);
-  test_a_pick_that_stops_stops_the_line(dumplings_OUT_OF_STACK);
-  test_a_pick_that_stops_stops_the_line(dumplings_PANICKED);
+  test_each_refusal_stops_the_line_with_its_own_reason();
+  test_a_pick_that_stops_stops_the_line(dumplings_OUT_OF_MEMORY, "the picker ran out of memory");
+  test_a_pick_that_stops_stops_the_line(dumplings_OUT_OF_STACK, "the picker ran out of stack");
+  test_a_pick_that_stops_stops_the_line(dumplings_PANICKED, NULL);
   test_whole_shifts(usual_limits);
   test_whole_shifts((dumplings_BagLimits){.label_mg = 250000, .max_mg = 275000});
   test_whole_shifts((dumplings_BagLimits){.label_mg = 5000000, .max_mg = 5025000});
