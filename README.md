@@ -96,8 +96,8 @@ Everything in C is only tested, by test/hosts.sh.
   - the right hopper is topped up or rejected, on the right miss, and a top-up doesn't renew a load
   - loads are rejected as thawed after two minutes, and no sooner
   - a jammed or empty hopper stays shut, and all the food is accounted for
-- **Stopping.** After bad limits, or a pick that runs out of memory, the line stops, and nothing is
-  packed or topped up.
+- **Stopping.** After bad limits, any other refusal but that nothing fits, or a pick that runs out
+  of memory, the line stops and says why, and nothing is packed or topped up.
 - **The report.** Each figure is compared with the audit's for seven shifts, and one that stops
   early. The lines shown above are compared too. A report that can't be written is a failure.
 

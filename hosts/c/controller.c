@@ -66,6 +66,8 @@ const char *run_cycle(Line *line, Shift *shift) {
   dumplings_TryStatus status =
     dumplings_try_pick(&heap, (dumplings_HopperSlice){ring, HOPPERS}, &shift->limits, &answer);
   dumplings_free_heap(&heap);
+  if (status == dumplings_OUT_OF_MEMORY) return "the picker ran out of memory";
+  if (status == dumplings_OUT_OF_STACK) return "the picker ran out of stack";
   if (status != dumplings_RETURNED) return dumplings_stopped();
 
   if (answer.kind == dumplings_BagOrNoBag_ok) {
@@ -74,8 +76,10 @@ const char *run_cycle(Line *line, Shift *shift) {
     recover(line, shift, ring);
   } else if (answer.failed == dumplings_NoBag_bad_limits) {
     return "the label weight has to be above zero, and no more than the maximum";
-  } else {
+  } else if (answer.failed == dumplings_NoBag_too_many_hoppers) {
     return "the ring has too many hoppers";
+  } else {
+    return "the picker refused, for a reason that this controller doesn't know";
   }
 
   line_refill(line, shift->limits.label_mg);
