@@ -16,7 +16,7 @@
 2. A hopper that's out of service is never opened.
 3. No other allowed combination would have given away less.
 4. When two tie, the dumplings that have waited longest go first.
-5. The library says that nothing fits only when nothing does, and then the gates stay shut.
+5. The library says that nothing fits exactly when nothing does, and then the gates stay shut.
 6. The excess that's reported is what the opened hoppers weigh, less the label weight.
 7. The controller never acts on a pick that didn't return. The line stops, and says why.
 8. The report's giveaway is what the bags really weigh, less their labels, and all the food that

@@ -73,8 +73,8 @@ These hold for every call that has enough memory. Weights here are the readings 
 - No other allowed combination would have given away less.
 - No combination of the same weight has waited longer, going by the oldest load, then the second
   oldest, and so on.
-- It says that nothing fits only when nothing does. If something fits, it picks a bag, unless the
-  ring has over 40 hoppers or the label weight isn't above zero.
+- If something fits, it picks a bag, and if nothing does, it says so. The only requests that it
+  refuses have over 40 hoppers, or a label weight that isn't above zero or is over the maximum.
 - The excess is what the opened hoppers weigh, less the label weight.
 - The call ends, and doesn't panic.
 

@@ -80,6 +80,13 @@ export fn pick(ring: [Hopper], limits: BagLimits) -> Bag fails NoBag uses nothin
     }
   }
 
+  // If nothing fits, it says so, and gives no other reason, which would stop the line.
+  claim if ring.size <= 40
+      and 0 < limits.label_mg <= limits.max_mg
+      and every gates: u64 { not is_allowed(ring, gates, limits.label_mg, limits.max_mg) } {
+    fails :nothing_fits
+  }
+
   // The excess is what the opened hoppers weigh, less the label weight.
   claim if succeeds {
     result.excess_mg == bag_weight(ring, result.gates) - limits.label_mg
