@@ -43,9 +43,10 @@ It opens hoppers 0 and 3, and expects 1000 mg over. Hopper 2 is out of service, 
 waited longer than hopper 1.
 
 A ring may have up to 40 hoppers. The library keeps nothing between calls, and there's nothing to
-free. A call takes a few microseconds with 14 hoppers, and the worst case for 40 takes under 0.1 s
-and 80 MB. If memory runs out, `dumplings_pick` aborts the process, while `dumplings_try_pick`
-returns a status, as in hosts/c/controller.c.
+free. A call takes a few microseconds with 14 hoppers, and the worst case for 40 takes about 0.1 s.
+It asks for under 80 MB, though with malloc's leftovers a process can reach 85. If memory runs out,
+`dumplings_pick` aborts the process, while `dumplings_try_pick` returns a status, as in
+hosts/c/controller.c.
 
 ## The demo
 hosts/c has a controller for a simulated ring of 14 hoppers, with made-up dumplings of about 22 g and
@@ -71,8 +72,8 @@ These hold for every call that has enough memory. Weights here are the readings 
 - No bag is under the label weight, or over the maximum.
 - A hopper that's out of service, or empty, is never opened.
 - No other allowed combination would have given away less.
-- No combination of the same weight has waited longer, going by the oldest load, then the second
-  oldest, and so on.
+- No allowed combination of the same weight has waited longer, going by the oldest load, then the
+  second oldest, and so on.
 - If something fits, it picks a bag, and if nothing does, it says so. The only requests that it
   refuses have over 40 hoppers, or a label weight that isn't above zero or is over the maximum.
 - The excess is what the opened hoppers weigh, less the label weight.

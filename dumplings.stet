@@ -55,7 +55,7 @@ export fn pick(ring: [Hopper], limits: BagLimits) -> Bag fails NoBag uses nothin
     }
   }
 
-  // An older load is never left to thaw when it could have gone into a bag just as light.
+  // No load that's older than all those in the bag could have gone into one just as light.
   claim if succeeds {
     every other: u64 {
       if may_open(ring, other) and has_oldest_load(ring, other, result.gates) {
@@ -71,7 +71,7 @@ export fn pick(ring: [Hopper], limits: BagLimits) -> Bag fails NoBag uses nothin
     every gates: u64 { not is_allowed(ring, gates, limits.label_mg, limits.max_mg) }
   }
 
-  // The line never misses a bag that it could have filled, whatever refusals are added later.
+  // If a bag fits, one is picked, whatever refusals are added later.
   claim every gates: u64 {
     if ring.size <= 40
         and limits.label_mg > 0
