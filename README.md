@@ -87,7 +87,8 @@ that the answer is obeyed.
 
 ## What's only tested
 Everything in C is only tested, by test/hosts.sh.
-- **The library, from C:** passing values in and out, and the memory that the largest search takes.
+- **The library, from C:** passing values in and out, the example above, and the memory that the
+  largest search asks for.
 - **The controller.** hosts/c/audit.c follows every cycle of 30 whole shifts and of 5,000 odd rings.
   It sees each gate open, times the loads, tries every combination and keeps its own books. It
   checks that:

@@ -13,6 +13,12 @@ compile() {
 compile -o dist/pick_test hosts/c/pick_test.c
 dist/pick_test
 
+# README.md's example builds as it's shown there, and gives the answer that it describes.
+sed -n '/^```c$/,/^```$/p' README.md | grep -v '^```' > dist/example.c
+cc $flags dist/example.c dist/c/libdumplings.a -pthread -o dist/example
+dist/example > dist/printed.txt
+printf 'Open hopper 0\nOpen hopper 3\nExpect 1000 mg over\n' | diff - dist/printed.txt
+
 # The tests' copy of the controller reaches the line and the library through hosts/c/spy.c.
 cc $flags -Dline_open_gate=spy_open_gate -Dline_drop_dumpling=spy_drop_dumpling \
   -Ddumplings_try_pick=spy_try_pick -c -o dist/spied_controller.o hosts/c/controller.c
