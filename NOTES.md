@@ -10,9 +10,17 @@
   and memory with every two hoppers. More than 40 are refused, so that no call overruns a cycle.
 - **May recovery reject a load, when "the gates stay shut"?** Taken as yes, since the spec leaves
   recovery to the builder: nothing goes into the bag, but a gate may open over the reject chute.
+  The alternative is to stop the line and call the supervisor.
+- **Should the line give up after a long run of misses?** As built it never does, and goes on
+  rejecting a load every third cycle. That costs 1.7 kg in the usual shift, but 650 kg for 920 kg
+  packed with `shift 200 204`, and about 170 kg an hour if only two or three hoppers are in service.
+  The alternative is to stop after some number of misses, which the spec doesn't give.
+- **Is the maximum a limit on the true weight?** Taken as a limit on the readings, which round down.
+  So 10 of the usual shift's 28,709 bags really weigh up to 0.4 g over it. If it's a hard limit, the
+  controller has to pass a lower one, by 0.1 g for each hopper that might open.
 
 ## Rules that must always hold
-1. No bag is under the label weight, or over the maximum.
+1. No bag is under the label weight, or reads over the maximum.
 2. A hopper that's out of service is never opened.
 3. No other allowed combination would have given away less.
 4. When two tie, the dumplings that have waited longest go first.
@@ -28,8 +36,7 @@
   zero, and that mustn't stop the line.
 - Among combinations that tie on both weight and waits, any may be picked, but the same input always
   gives the same answer.
-- The simulated scales round down to 0.1 g, so a bag is never lighter than its readings. The maximum
-  applies to the readings, and the true weight may pass it by that rounding.
+- The simulated scales round down to 0.1 g, so a bag is never lighter than its readings.
 - When nothing fits, no gate opens over the bag. The controller adds a dumpling to the lightest
   hopper, and on every third miss in a row it sends the oldest load down the reject chute instead.
   It only chooses among loaded hoppers in service, and a filled bag ends the run of misses.
