@@ -100,7 +100,7 @@ Everything in C is only tested, by test/hosts.sh.
   - a jammed or empty hopper stays shut, and all the food is accounted for
 - **Stopping.** After bad limits, any other refusal but that nothing fits, or a pick that runs out
   of memory, the line stops and says why, and nothing is packed or topped up.
-- **The report.** Each figure is compared with the audit's for seven shifts, and one that stops
+- **The report.** Each figure is compared with the audit's for eleven shifts, and one that stops
   early. The lines shown above are compared too. A report that can't be written is a failure.
 
 The times above are only measured. dumplings.tests also compares the picker with a model that tries

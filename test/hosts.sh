@@ -32,11 +32,19 @@ dist/shift > dist/report.txt
 grep -q '^Gave away .* g a bag' dist/report.txt
 dist/shift 500 510 1 | cmp - dist/report.txt
 
+# These shifts run to their end, and print exactly the reports that are kept in test/reports.
+diff test/reports/500-510.txt dist/report.txt
+dist/shift 1000 1020 7 > dist/printed.txt
+diff test/reports/1000-1020-7.txt dist/printed.txt
+dist/shift 400 410 > dist/printed.txt
+diff test/reports/400-410.txt dist/printed.txt
+
 # Every figure in the report agrees with an audit of the same shift. After two ordinary shifts come
-# two that mostly miss, one that always does, one with much giveaway, and the largest bag.
+# two that mostly miss, one that always does, one with much giveaway, and the largest bag. The last
+# four are one that often misses, two that mostly do but at most 59 times in a row, and large bags.
 compile -o dist/report_test hosts/c/report_test.c $audited_line
 for arguments in '500 510 1' '1000 1020 7' '5000 5000 2' '250 255 3' '10 12 1' '30 100 4' \
-  '2147483 2147483 5'; do
+  '2147483 2147483 5' '400 410 1' '500 500 15' '150 155 25' '5000 5001 1'; do
   dist/report_test $arguments > dist/audited.txt
   dist/shift $arguments > dist/printed.txt
   diff dist/audited.txt dist/printed.txt

@@ -116,6 +116,21 @@ static void test_loads_that_thawed_in_a_jam_are_not_packed(void) {
   EXPECT(audit.shift.bags == 0 && audit.shift.thawed_mg == HOPPERS * 100000);
 }
 
+// The other hoppers keep the line going, and the jammed load would make a perfect bag by itself.
+static void test_a_load_thaws_in_a_jam_while_the_line_packs(void) {
+  enum { JAMMED_CYCLES = THAWED_AFTER_MS / CYCLE_MS + 1 };
+  for (int jammed = 0; jammed < HOPPERS; jammed++) {
+    Line line = line_with_equal_loads(100000);
+    set_load(&line, jammed, 500000, 0);
+    line.hoppers[jammed].jammed_until_ms = JAMMED_CYCLES * CYCLE_MS;
+    Audit audit = audit_new(line, usual_limits);
+    run_cycles(&audit, JAMMED_CYCLES);
+    EXPECT(audit.shift.bags > 0 && audit.shift.thawed_mg == 0);
+    audit_cycle(&audit);
+    EXPECT((spy.opened & ~spy.bagged) == UINT64_C(1) << jammed && audit.shift.thawed_mg == 500000);
+  }
+}
+
 static void test_an_empty_hopper_has_nothing_to_thaw(void) {
   Line line = line_with_equal_loads(600000);
   set_load(&line, 6, 0, 120001);
@@ -230,6 +245,7 @@ int main(void) {
   test_a_load_may_wait_two_minutes_and_no_longer();
   test_a_top_up_does_not_make_a_load_fresh();
   test_loads_that_thawed_in_a_jam_are_not_packed();
+  test_a_load_thaws_in_a_jam_while_the_line_packs();
   test_an_empty_hopper_has_nothing_to_thaw();
   test_a_thawed_load_stays_out_of_the_bag();
   test_nothing_reaches_the_bag_while_nothing_fits();
