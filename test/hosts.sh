@@ -10,6 +10,16 @@ compile() {
   cc $flags "$@" dist/c/dumplings_try.c dist/c/libdumplings.a -pthread
 }
 
+stopped_for_misses='The line stopped with its gates shut: nothing fitted in 60 cycles in a row'
+
+# Runs a shift that has to stop, and leaves its outputs in dist/printed.txt and dist/stopped.txt.
+expect_misses_to_stop() {
+  status=0
+  dist/shift "$@" > dist/printed.txt 2> dist/stopped.txt || status=$?
+  [ "$status" -eq 1 ] || { echo "shift $* exited with $status, and not 1" >&2; exit 1; }
+  grep -q "^$stopped_for_misses" dist/stopped.txt
+}
+
 compile -o dist/pick_test hosts/c/pick_test.c
 dist/pick_test
 
@@ -81,8 +91,30 @@ done
 # In a log of both outputs, the reason for a stop comes after the report.
 dist/starved_shift 2>&1 | tail -n 1 | cmp - dist/stopped.txt
 
-# No dumpling is as light as this bag.
-dist/shift 10 12 | grep -q '^Packed 0 bags'
+# No dumpling is as light as this bag, so the line stops after a minute.
+expect_misses_to_stop 10 12
+diff - dist/printed.txt <<END
+Hour   Bags  Missed   Given away
+
+Packed 0 bags of 10 g, 0.0 kg in all.
+Nothing fitted in 60 cycles.
+Rejected 1.03 kg to get going again, and 0.00 kg that had thawed.
+END
+echo "$stopped_for_misses, with 14 of 14 hoppers in service" | diff - dist/stopped.txt
+
+# This bag can be made, but not in the first minute.
+expect_misses_to_stop 200 204
+grep -q '^Packed 0 bags of 200 g' dist/printed.txt
+grep -qx 'Nothing fitted in 60 cycles\.' dist/printed.txt
+grep -q '^Rejected 1\.67 kg to get going again' dist/printed.txt
+echo "$stopped_for_misses, with 14 of 14 hoppers in service" | diff - dist/stopped.txt
+
+# This shift goes well until its third hour.
+expect_misses_to_stop 1000 1020
+[ "$(awk '/^ / { printf "%s,", $1 }' dist/printed.txt)" = 1,2, ]
+grep -q '^Packed 9256 bags of 1000 g' dist/printed.txt
+grep -qx 'Nothing fitted in 68 cycles\.' dist/printed.txt
+grep -qx 'Rejected 4\.86 kg to get going again, and 1\.02 kg that had thawed\.' dist/printed.txt
 
 for arguments in '500' '0 10' '500 499' '500g 510' '500 9999999' '500 510 -1' '500 510 1 1'; do
   status=0
