@@ -50,14 +50,25 @@ dist/shift 400 410 > dist/printed.txt
 diff test/reports/400-410.txt dist/printed.txt
 
 # Every figure in the report agrees with an audit of the same shift. After two ordinary shifts come
-# two that mostly miss, one that always does, one with much giveaway, and the largest bag. The last
-# four are one that often misses, two that mostly do but at most 59 times in a row, and large bags.
+# two that often miss, two that mostly do (up to 59 times in a row), and one with much giveaway.
 compile -o dist/report_test hosts/c/report_test.c $audited_line
-for arguments in '500 510 1' '1000 1020 7' '5000 5000 2' '250 255 3' '10 12 1' '30 100 4' \
-  '2147483 2147483 5' '400 410 1' '500 500 15' '150 155 25' '5000 5001 1'; do
+for arguments in '500 510 1' '1000 1020 7' '400 410 1' '5000 5001 1' '500 500 15' '150 155 25' \
+  '30 100 4'; do
   dist/report_test $arguments > dist/audited.txt
   dist/shift $arguments > dist/printed.txt
   diff dist/audited.txt dist/printed.txt
+done
+
+# So does the report of a shift that misses 60 in a row, and its reason. Two of these always miss,
+# two mostly do, one stops in its third hour, and one in the last cycle of its second. The last two
+# are of the largest bag, and pack none and two.
+for arguments in '5 10 1' '10 12 1' '5000 5000 2' '250 255 3' '1000 1020 1' '250 255 2364' \
+  '2147483 2147483 5' '2147483 2147483 11040'; do
+  expect_misses_to_stop $arguments
+  dist/report_test $arguments > dist/audited.txt 2> dist/audited_stop.txt ||
+    { cat dist/audited_stop.txt >&2; exit 1; }
+  diff dist/audited.txt dist/printed.txt
+  diff dist/audited_stop.txt dist/stopped.txt
 done
 
 # README.md shows how the usual report ends.
@@ -90,6 +101,7 @@ done
 
 # In a log of both outputs, the reason for a stop comes after the report.
 dist/starved_shift 2>&1 | tail -n 1 | cmp - dist/stopped.txt
+dist/shift 10 12 2>&1 | tail -n 1 | grep -q "^$stopped_for_misses"
 
 # No dumpling is as light as this bag, so the line stops after a minute.
 expect_misses_to_stop 10 12

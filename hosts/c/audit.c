@@ -1,5 +1,6 @@
 #include "audit.h"
 #include <stdlib.h>
+#include <string.h>
 #include "expect.h"
 #include "spy.h"
 
@@ -102,11 +103,18 @@ static int only_one(const Ring *ring, uint64_t hoppers) {
   return __builtin_ctzll(hoppers);
 }
 
-// The gates stay shut, except that every third miss in a row rejects the oldest load.
-static void check_miss(const Ring *ring, uint64_t gates, Shift *books) {
+// The gates stay shut, except that every third miss in a row rejects the oldest load. The 60th
+// changes nothing, and has to stop the line. Returns whether this is that one.
+static bool check_miss(const Ring *ring, uint64_t gates, Shift *books) {
   EXPECT(spy.bagged == 0);
   books->missed_cycles++;
   books->misses_in_a_row++;
+
+  if (books->misses_in_a_row == 60) {
+    EXPECT(gates == 0 && spy.topped_up == 0);
+    books->misses_in_a_row = 0;
+    return true;
+  }
 
   if (ring->ready == 0) {
     EXPECT(gates == 0 && spy.topped_up == 0);
@@ -123,6 +131,21 @@ static void check_miss(const Ring *ring, uint64_t gates, Shift *books) {
     for (int i = 0; i < HOPPERS; i++) {
       if (has(ring->ready, i)) EXPECT(ring->reading_mg[lightest] <= ring->reading_mg[i]);
     }
+  }
+  return false;
+}
+
+// The supervisor is told why, and the ring is left as it was, but for the loads that had thawed.
+static void check_stop(const Ring *ring, const Line *line, const char *problem) {
+  char reason[100];
+  snprintf(reason, sizeof reason,
+           "nothing fitted in 60 cycles in a row, with %d of 14 hoppers in service",
+           14 - __builtin_popcountll(ring->jammed));
+  EXPECT(strcmp(problem, reason) == 0);
+
+  for (int i = 0; i < HOPPERS; i++) {
+    EXPECT(line->hoppers[i].weight_mg == (has(ring->thawed, i) ? 0 : ring->true_mg[i]));
+    EXPECT(line->now_ms - line->hoppers[i].filled_at_ms == ring->waited_ms[i]);
   }
 }
 
@@ -169,10 +192,10 @@ Audit audit_new(Line line, dumplings_BagLimits limits) {
   return audit;
 }
 
-void audit_cycle(Audit *audit) {
+const char *audit_cycle(Audit *audit) {
   Ring ring = look_at_ring(audit);
   spy = (Spy){0};
-  EXPECT(run_cycle(&audit->line, &audit->shift) == NULL);
+  const char *problem = run_cycle(&audit->line, &audit->shift);
   EXPECT(!spy.has_repeated && spy.blocks_held == 0);
 
   // Each thawed load is rejected, and no gate opens on a hopper that's jammed or empty.
@@ -181,14 +204,18 @@ void audit_cycle(Audit *audit) {
 
   uint64_t gates = spy.opened & ring.ready;
   uint64_t best = best_gates(&ring, audit->books.limits);
+  bool must_stop = false;
   if (best != 0) {
     EXPECT(sum(ring.reading_mg, gates) == sum(ring.reading_mg, best));
     EXPECT(!has_waited_longer(&ring, best, gates));
     check_bag(&ring, gates, &audit->books);
   } else {
-    check_miss(&ring, gates, &audit->books);
+    must_stop = check_miss(&ring, gates, &audit->books);
   }
 
+  EXPECT((problem != NULL) == must_stop);
   check_totals(audit);
-  follow_loads(&ring, audit);
+  if (must_stop) check_stop(&ring, &audit->line, problem);
+  else follow_loads(&ring, audit);
+  return problem;
 }

@@ -12,5 +12,6 @@ typedef struct {
 
 Audit audit_new(Line line, dumplings_BagLimits limits);
 
-// Runs a cycle, and ends the test if it broke a rule.
-void audit_cycle(Audit *audit);
+// Runs a cycle, and ends the test if it broke a rule. The line has to stop on the 60th miss in a
+// row, and at no other time. Returns NULL, or why it stopped.
+const char *audit_cycle(Audit *audit);

@@ -7,12 +7,20 @@
 
 static const dumplings_BagLimits usual_limits = {.label_mg = 500000, .max_mg = 510000};
 
+enum { CYCLES = 8 * 3600000 / CYCLE_MS };
+
 static void run_cycles(Audit *audit, int count) {
-  while (count-- > 0) audit_cycle(audit);
+  while (count-- > 0) EXPECT(audit_cycle(audit) == NULL);
+}
+
+// Runs the controller again whenever the line stops, and returns how often it did.
+static int run_through_stops(Audit *audit, int count) {
+  int stops = 0;
+  while (count-- > 0) stops += audit_cycle(audit) != NULL;
+  return stops;
 }
 
 static void test_whole_shifts(dumplings_BagLimits limits) {
-  enum { CYCLES = 8 * 3600000 / CYCLE_MS };
   for (uint64_t seed = 1; seed <= 10; seed++) {
     Line line = line_new(seed);
     line_refill(&line, limits.label_mg);
@@ -20,6 +28,16 @@ static void test_whole_shifts(dumplings_BagLimits limits) {
     run_cycles(&audit, CYCLES);
     EXPECT(audit.shift.bags > CYCLES * 95 / 100);
   }
+}
+
+// `shift` ends at the first stop, so these check recovery in the hours that it never gets to.
+static void test_a_whole_shift_that_keeps_stopping(int label_g, int max_g, uint64_t seed) {
+  dumplings_BagLimits limits = {.label_mg = label_g * 1000, .max_mg = max_g * 1000};
+  Line line = line_new(seed);
+  line_refill(&line, limits.label_mg);
+  Audit audit = audit_new(line, limits);
+  EXPECT(run_through_stops(&audit, CYCLES) > 0);
+  EXPECT(audit.shift.missed_cycles > CYCLES / 2);
 }
 
 static void set_load(Line *line, int index, int32_t weight_mg, int64_t waited_ms) {
@@ -106,13 +124,14 @@ static void test_a_top_up_does_not_make_a_load_fresh(void) {
   EXPECT(audit.shift.bags == 0 && audit.shift.thawed_mg > 500000);
 }
 
-// Any five loads would make a perfect bag.
+// Any five loads would make a perfect bag. The jam stops the line twice, which takes no time.
 static void test_loads_that_thawed_in_a_jam_are_not_packed(void) {
   enum { JAMMED_CYCLES = THAWED_AFTER_MS / CYCLE_MS + 1 };
   Line line = line_with_equal_loads(100000);
   for (int i = 0; i < HOPPERS; i++) line.hoppers[i].jammed_until_ms = JAMMED_CYCLES * CYCLE_MS;
   Audit audit = audit_new(line, usual_limits);
-  run_cycles(&audit, JAMMED_CYCLES + 1);
+  EXPECT(run_through_stops(&audit, JAMMED_CYCLES + 2) == 2 && audit.shift.thawed_mg == 0);
+  run_cycles(&audit, 1);
   EXPECT(audit.shift.bags == 0 && audit.shift.thawed_mg == HOPPERS * 100000);
 }
 
@@ -259,4 +278,8 @@ int main(void) {
   test_whole_shifts(usual_limits);
   test_whole_shifts((dumplings_BagLimits){.label_mg = 250000, .max_mg = 275000});
   test_whole_shifts((dumplings_BagLimits){.label_mg = 5000000, .max_mg = 5025000});
+  test_a_whole_shift_that_keeps_stopping(5000, 5000, 2);
+  test_a_whole_shift_that_keeps_stopping(250, 255, 3);
+  test_a_whole_shift_that_keeps_stopping(10, 12, 1);
+  test_a_whole_shift_that_keeps_stopping(2147483, 2147483, 5);
 }

@@ -1,6 +1,7 @@
 // Prints the report that `shift LABEL_GRAMS MAX_GRAMS SEED` should, for test/hosts.sh to compare.
 // Its figures are from the audit's books, with the giveaway added up a bag at a time. A fourth
-// argument ends the shift after that many cycles.
+// argument ends the shift after that many cycles. If misses stop the line, the reason goes to
+// standard error.
 #include <stdio.h>
 #include <stdlib.h>
 #include "audit.h"
@@ -33,12 +34,13 @@ int main(int argc, char **argv) {
 
   puts("Hour   Bags  Missed   Given away");
   Tally hour = {0}, all = {0};
-  for (int cycle = 1; cycle <= cycles; cycle++) {
+  const char *problem = NULL;
+  for (int cycle = 1; cycle <= cycles && problem == NULL; cycle++) {
     int64_t packed_before_mg = books->packed_mg;
-    audit_cycle(&audit);
+    problem = audit_cycle(&audit);
     count_cycle(&hour, books->packed_mg - packed_before_mg, limits.label_mg);
     count_cycle(&all, books->packed_mg - packed_before_mg, limits.label_mg);
-    if (cycle % 3600 == 0) {
+    if (cycle % 3600 == 0 && problem == NULL) {
       printf("%4d %6lld %7lld %10.0f g\n", cycle / 3600, hour.bags, hour.misses,
              grams(hour.giveaway_mg));
       hour = (Tally){0};
@@ -55,4 +57,5 @@ int main(int argc, char **argv) {
   printf("Nothing fitted in %lld cycles.\n", all.misses);
   printf("Rejected %.2f kg to get going again, and %.2f kg that had thawed.\n",
          kilograms(books->cleared_mg), kilograms(books->thawed_mg));
+  if (problem != NULL) fprintf(stderr, "The line stopped with its gates shut: %s\n", problem);
 }
