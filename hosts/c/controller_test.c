@@ -172,6 +172,78 @@ static void test_nothing_reaches_the_bag_while_nothing_fits(void) {
   EXPECT(audit.shift.cleared_mg > 0 && audit.line.bagged_mg == 0);
 }
 
+// Returns a line of fresh 100 g loads, with the hoppers from `first` on jammed until that time.
+static Line line_with_jams(int first, int64_t until_ms) {
+  Line line = line_with_equal_loads(100000);
+  for (int i = first; i < HOPPERS; i++) line.hoppers[i].jammed_until_ms = until_ms;
+  return line;
+}
+
+static void expect_next_cycle_to_stop(Audit *audit, const char *ending) {
+  const char *problem = audit_cycle(audit);
+  EXPECT(problem != NULL && strstr(problem, ending) != NULL);
+}
+
+static void test_two_hoppers_recover_59_times_and_then_stop_the_line(void) {
+  Audit audit = audit_new(line_with_jams(2, INT64_MAX), usual_limits);
+  int top_ups = 0, rejects = 0;
+  for (int cycle = 1; cycle <= 59; cycle++) {
+    run_cycles(&audit, 1);
+    top_ups += __builtin_popcountll(spy.topped_up);
+    rejects += __builtin_popcountll(spy.opened);
+  }
+  EXPECT(top_ups == 40 && rejects == 19);
+  expect_next_cycle_to_stop(&audit, "with 2 of 14 hoppers in service");
+  EXPECT(spy.opened == 0 && spy.topped_up == 0 && audit.shift.missed_cycles == 60);
+}
+
+static void test_a_bag_that_fits_in_the_60th_cycle_is_packed(void) {
+  Audit audit = audit_new(line_with_jams(0, 59 * CYCLE_MS), usual_limits);
+  run_cycles(&audit, 60);
+  EXPECT(audit.shift.bags == 1 && audit.shift.packed_mg == 500000);
+  run_cycles(&audit, 60);
+}
+
+static void test_cycles_with_no_hopper_in_service_count(void) {
+  Audit audit = audit_new(line_with_jams(0, 60 * CYCLE_MS), usual_limits);
+  run_cycles(&audit, 59);
+  expect_next_cycle_to_stop(&audit, "with 0 of 14 hoppers in service");
+  EXPECT(audit.shift.cleared_mg == 0 && audit.shift.thawed_mg == 0);
+}
+
+static void test_a_line_that_is_run_again_gets_60_more_cycles(void) {
+  Audit audit = audit_new(line_with_jams(0, INT64_MAX), usual_limits);
+  for (int run = 1; run <= 2; run++) {
+    run_cycles(&audit, 59);
+    expect_next_cycle_to_stop(&audit, "with 0 of 14 hoppers in service");
+  }
+  EXPECT(audit.shift.missed_cycles == 120);
+}
+
+// Two hoppers come back just then, one empty and one thawed. Both count, and neither is refilled.
+static void test_the_60th_miss_rejects_a_thawed_load_and_refills_nothing(void) {
+  Line line = line_with_jams(0, INT64_MAX);
+  set_load(&line, 3, 130000, 62000);
+  set_load(&line, 8, 0, 0);
+  line.hoppers[3].jammed_until_ms = line.hoppers[8].jammed_until_ms = 59 * CYCLE_MS;
+  Audit audit = audit_new(line, usual_limits);
+  run_cycles(&audit, 59);
+  expect_next_cycle_to_stop(&audit, "with 2 of 14 hoppers in service");
+  EXPECT(spy.opened == 1 << 3 && audit.shift.thawed_mg == 130000);
+  EXPECT(audit.line.fed_mg == line.fed_mg);
+}
+
+// A pick that didn't return isn't a miss, and only a filled bag ends the run.
+static void test_a_run_of_misses_carries_on_after_another_stop(void) {
+  Audit audit = audit_new(line_with_jams(0, INT64_MAX), usual_limits);
+  run_cycles(&audit, 59);
+  fault = (Fault){.picks_left = 0, .status = dumplings_OUT_OF_MEMORY};
+  const char *problem = run_cycle(&audit.line, &audit.shift);
+  EXPECT(problem != NULL && strcmp(problem, "the picker ran out of memory") == 0);
+  fault.picks_left = INT64_MAX;
+  expect_next_cycle_to_stop(&audit, "nothing fitted in 60 cycles in a row");
+}
+
 #define ANY_OF(values) values[rand() % (sizeof values / sizeof *values)]
 
 // A real shift seldom has ties, many jams or a long run of misses. So few values make them common.
@@ -191,6 +263,45 @@ static void test_odd_rings(void) {
     Audit audit = audit_new(line, (dumplings_BagLimits){500000, 500000 + ANY_OF(slacks_mg)});
     run_cycles(&audit, 8);
   }
+}
+
+// Jams end around the 60th cycle, or never, and loads thaw around then. This counts the cycles
+// since food last fell into a bag, and so doesn't rely on anyone's idea of a miss.
+static void test_long_runs_without_a_bag(void) {
+  static const int32_t weights_mg[] = {0, 100000, 250000, 500000, 600000};
+  static const int64_t waits_ms[] = {0, 61000, 62000, 120001};
+  static const int jammed_cycles[] = {1, 30, 58, 59, 60, 61, 118, 1000};
+  static const dumplings_BagLimits limits[] = {{500000, 510000}, {500000, 500000}, {10000, 12000}};
+  uint64_t stopped_with = 0;  // Bit n says that a line stopped with n hoppers in service.
+  int last_moment_bags = 0, stops_with_thawing = 0;
+  for (uint64_t seed = 0; seed < 600; seed++) {
+    Line line = line_new(seed);
+    for (int i = 0; i < HOPPERS; i++) {
+      int32_t weight_mg = ANY_OF(weights_mg);
+      set_load(&line, i, weight_mg, ANY_OF(waits_ms));
+      if ((uint64_t)rand() % 14 >= seed % 15) continue;
+      line.hoppers[i].jammed_until_ms = (seed % 2 ? ANY_OF(jammed_cycles) : 1000) * CYCLE_MS;
+    }
+
+    Audit audit = audit_new(line, ANY_OF(limits));
+    for (int cycle = 0, without_a_bag = 0; cycle < 200; cycle++) {
+      bool has_stopped = audit_cycle(&audit) != NULL;
+      if (spy.bagged != 0 && without_a_bag == 59) last_moment_bags++;
+      without_a_bag = spy.bagged != 0 ? 0 : without_a_bag + 1;
+      EXPECT(has_stopped == (without_a_bag == 60));
+      if (!has_stopped) continue;
+
+      without_a_bag = 0;
+      int in_service = 0;
+      for (int i = 0; i < HOPPERS; i++) in_service += line_is_in_service(&audit.line, i);
+      stopped_with |= UINT64_C(1) << in_service;
+      stops_with_thawing += spy.opened != 0;
+    }
+  }
+
+  // The draws reached the cases that they're for.
+  EXPECT(stopped_with == (1 << (HOPPERS + 1)) - 1);
+  EXPECT(last_moment_bags > 0 && stops_with_thawing > 0);
 }
 
 // Returns why the line stopped, which it has to do with its gates shut and nothing booked.
@@ -268,7 +379,14 @@ int main(void) {
   test_an_empty_hopper_has_nothing_to_thaw();
   test_a_thawed_load_stays_out_of_the_bag();
   test_nothing_reaches_the_bag_while_nothing_fits();
+  test_two_hoppers_recover_59_times_and_then_stop_the_line();
+  test_a_bag_that_fits_in_the_60th_cycle_is_packed();
+  test_cycles_with_no_hopper_in_service_count();
+  test_a_line_that_is_run_again_gets_60_more_cycles();
+  test_the_60th_miss_rejects_a_thawed_load_and_refills_nothing();
+  test_a_run_of_misses_carries_on_after_another_stop();
   test_odd_rings();
+  test_long_runs_without_a_bag();
   test_a_cycle_that_stops_keeps_thawed_loads_out_of_the_bag();
   test_bad_limits_stop_the_line();
   test_each_refusal_stops_the_line_with_its_own_reason();
