@@ -65,6 +65,12 @@ of 500 to 510 g, and the report ends:
     Nothing fitted in 91 cycles.
     Rejected 1.73 kg to get going again, and 1.83 kg that had thawed.
 
+If nothing fits in 60 cycles in a row, which is a minute, the settings are wrong or the machine
+needs attention. The line stops, prints the report so far, and then gives the reason on standard
+error. For `dist/shift 10 12`, that's:
+
+    The line stopped with its gates shut: nothing fitted in 60 cycles in a row, with 14 of 14 hoppers in service
+
 It exits with 1 if the line stops or the report can't be written, and with 2 for bad arguments.
 
 ## What's proved
@@ -89,19 +95,21 @@ that the answer is obeyed.
 Everything in C is only tested, by test/hosts.sh.
 - **The library, from C:** passing values in and out, the example above, and the memory that the
   largest search asks for.
-- **The controller.** hosts/c/audit.c follows every cycle of 30 whole shifts and of 5,000 odd rings.
-  It sees each gate open, times the loads, tries every combination and keeps its own books. It
-  checks that:
+- **The controller.** hosts/c/audit.c follows every cycle of 34 whole shifts, 5,000 odd rings and
+  600 longer runs with many misses. Four of the shifts keep stopping, and are started again. It sees
+  each gate open, times the loads, tries every combination and keeps its own books. It checks that:
   - each bag is the best that the real ring allowed, by giveaway and then by waits
   - only that bag's loads fall into it, and rejected ones never do
   - when nothing fits, the gates stay shut, apart from the rejects that NOTES.md gives
   - the right hopper is topped up or rejected, on the right miss, and a top-up doesn't renew a load
+  - the line stops on the 60th miss in a row and no sooner, says why, and adds no more food
   - loads are rejected as thawed after two minutes, and no sooner
-  - a jammed or empty hopper stays shut, and all the food is accounted for
-- **Stopping.** After bad limits, any other refusal but that nothing fits, or a pick that runs out
-  of memory, the line stops and says why, and nothing is packed or topped up.
-- **The report.** Each figure is compared with the audit's for eleven shifts, and one that stops
-  early. The lines shown above are compared too. A report that can't be written is a failure.
+  - a jammed or empty hopper stays shut, and all the food is accounted for, even after a stop
+- **Other stops.** After bad limits, any other refusal but that nothing fits, or a pick that runs
+  out of memory, the line stops and says why, and nothing is packed or topped up.
+- **The report.** Each figure is compared with the audit's for seven whole shifts, eight that stop
+  for misses and one that runs out of memory. The lines shown above are compared too. A report that
+  can't be written is a failure.
 
 The times above are only measured. dumplings.tests also compares the picker with a model that tries
 every combination.

@@ -113,6 +113,7 @@ Nothing fitted in 60 cycles.
 Rejected 1.03 kg to get going again, and 0.00 kg that had thawed.
 END
 echo "$stopped_for_misses, with 14 of 14 hoppers in service" | diff - dist/stopped.txt
+sed -n '/^    The line stopped /s/^    //p' README.md | diff - dist/stopped.txt
 
 # This bag can be made, but not in the first minute.
 expect_misses_to_stop 200 204

@@ -1,4 +1,5 @@
 #include "controller.h"
+#include <stdio.h>
 
 static int64_t waited_ms(const Line *line, int index) {
   return line->now_ms - line->hoppers[index].filled_at_ms;
@@ -37,9 +38,6 @@ static void fill_bag(Line *line, Shift *shift, dumplings_Bag bag) {
 // The same loads would never fit, so something has to change. One more dumpling wastes nothing, so
 // that's tried first, and a load is only rejected once that has failed.
 static void recover(Line *line, Shift *shift, const dumplings_Hopper ring[HOPPERS]) {
-  shift->missed_cycles++;
-  shift->misses_in_a_row++;
-
   int lightest = -1, oldest = -1;
   for (int i = 0; i < HOPPERS; i++) {
     if (!ring[i].is_in_service || ring[i].weight_mg <= 0) continue;
@@ -53,6 +51,19 @@ static void recover(Line *line, Shift *shift, const dumplings_Hopper ring[HOPPER
   } else {
     line_drop_dumpling(line, lightest);
   }
+}
+
+// The settings are wrong or the machine needs attention, and more recovery would only waste food.
+// Returns the reason to stop. If the line is started again, it gets a whole new run of misses.
+static const char *give_up(Shift *shift, const dumplings_Hopper ring[HOPPERS]) {
+  shift->misses_in_a_row = 0;
+
+  int in_service = 0;
+  for (int i = 0; i < HOPPERS; i++) in_service += ring[i].is_in_service;
+  snprintf(shift->stop_reason, sizeof shift->stop_reason,
+           "nothing fitted in %d cycles in a row, with %d of %d hoppers in service",
+           MISSES_BEFORE_STOPPING, in_service, HOPPERS);
+  return shift->stop_reason;
 }
 
 const char *run_cycle(Line *line, Shift *shift) {
@@ -73,6 +84,9 @@ const char *run_cycle(Line *line, Shift *shift) {
   if (answer.kind == dumplings_BagOrNoBag_ok) {
     fill_bag(line, shift, answer.ok);
   } else if (answer.failed == dumplings_NoBag_nothing_fits) {
+    shift->missed_cycles++;
+    shift->misses_in_a_row++;
+    if (shift->misses_in_a_row >= MISSES_BEFORE_STOPPING) return give_up(shift, ring);
     recover(line, shift, ring);
   } else if (answer.failed == dumplings_NoBag_bad_limits) {
     return "the label weight has to be above zero, and no more than the maximum";

@@ -3,7 +3,7 @@
 #include "dumplings.h"
 #include "line.h"
 
-enum { THAWED_AFTER_MS = 120000, MISSES_BEFORE_REJECTING = 3 };
+enum { THAWED_AFTER_MS = 120000, MISSES_BEFORE_REJECTING = 3, MISSES_BEFORE_STOPPING = 60 };
 
 typedef struct {
   dumplings_BagLimits limits;
@@ -14,6 +14,7 @@ typedef struct {
   int64_t misses_in_a_row;
   int64_t thawed_mg;           // Rejected because it had waited too long.
   int64_t cleared_mg;          // Rejected to get the line going again.
+  char stop_reason[96];        // Holds run_cycle's answer when misses stop the line.
 } Shift;
 
 // Reads the scales, and fills a bag if one fits. Returns NULL, or why the line has to stop.
