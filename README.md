@@ -65,6 +65,9 @@ of 500 to 510 g, and the report ends:
     Nothing fitted in 91 cycles.
     Rejected 1.73 kg to get going again, and 1.83 kg that had thawed.
 
+The maximum is a limit on the readings. The scales round down to 0.1 g, so a bag may really weigh up
+to 0.1 g more for each hopper opened.
+
 If nothing fits in 60 cycles in a row, which is a minute, the settings are wrong or the machine
 needs attention. The line stops, prints the report so far, and then gives the reason on standard
 error. For `dist/shift 10 12`, that's:
@@ -99,6 +102,7 @@ Everything in C is only tested, by test/hosts.sh.
   600 longer runs with many misses. Four of the shifts keep stopping, and are started again. It sees
   each gate open, times the loads, tries every combination and keeps its own books. It checks that:
   - each bag is the best that the real ring allowed, by giveaway and then by waits
+  - it really weighs no less than its readings, and under 0.1 g more for each hopper opened
   - only that bag's loads fall into it, and rejected ones never do
   - when nothing fits, the gates stay shut, apart from the rejects that NOTES.md gives
   - the right hopper is topped up or rejected, on the right miss, and a top-up doesn't renew a load

@@ -89,7 +89,7 @@ static uint64_t best_gates(const Ring *ring, dumplings_BagLimits limits) {
 static void check_bag(const Ring *ring, uint64_t gates, Shift *books) {
   int64_t reading_mg = sum(ring->reading_mg, gates), true_mg = sum(ring->true_mg, gates);
   EXPECT(books->limits.label_mg <= reading_mg && reading_mg <= books->limits.max_mg);
-  EXPECT(reading_mg <= true_mg && true_mg < reading_mg + HOPPERS * 100);
+  EXPECT(reading_mg <= true_mg && true_mg < reading_mg + __builtin_popcountll(gates) * 100);
   EXPECT(spy.bagged == gates && spy.topped_up == 0);
 
   books->bags++;
