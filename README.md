@@ -111,7 +111,7 @@ Everything in C is only tested, by test/hosts.sh.
   - a jammed or empty hopper stays shut, and all the food is accounted for, even after a stop
 - **Other stops.** After bad limits, any other refusal but that nothing fits, or a pick that runs
   out of memory, the line stops and says why, and nothing is packed or topped up.
-- **The report.** Each figure is compared with the audit's for seven whole shifts, eight that stop
+- **The report.** Each figure is compared with the audit's for eight whole shifts, eight that stop
   for misses and one that runs out of memory. The lines shown above are compared too. A report that
   can't be written is a failure.
 

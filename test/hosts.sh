@@ -51,9 +51,10 @@ diff test/reports/400-410.txt dist/printed.txt
 
 # Every figure in the report agrees with an audit of the same shift. After two ordinary shifts come
 # two that often miss, two that mostly do (up to 59 times in a row), and one with much giveaway.
+# The last rejects more milligrams than fit in an int32_t, both as thawed and to get going again.
 compile -o dist/report_test hosts/c/report_test.c $audited_line
 for arguments in '500 510 1' '1000 1020 7' '400 410 1' '5000 5001 1' '500 500 15' '150 155 25' \
-  '30 100 4'; do
+  '30 100 4' '600000 601000 5'; do
   dist/report_test $arguments > dist/audited.txt
   dist/shift $arguments > dist/printed.txt
   diff dist/audited.txt dist/printed.txt
