@@ -12,12 +12,17 @@ None.
 5. The library says that nothing fits exactly when nothing does. Then a gate may open over the
    reject chute, but never over the bag.
 6. The excess that's reported is what the opened hoppers weigh, less the label weight.
-7. The controller never acts on a pick that didn't return. The line stops, and says why.
+7. The controller never acts on a pick, or on advice, that didn't return. The line stops, and says
+   why.
 8. The report's giveaway is what the bags really weigh, less their labels, and all the food that
    left the ring is booked as packed or rejected, even after a stop.
 9. Only the loads that were picked fall into the bag. A rejected load goes down the reject chute.
 10. The line never goes on past 60 cycles in a row without a bag. It stops, and tells the supervisor
     why. It never stops for misses sooner than that.
+11. The advice never names a hopper that's empty or out of service, and no other hopper would have
+    made a bag for more of the samples.
+12. The advice says that no top-up helps only when none does.
+13. The line never rejects a load to get going again while the advice has a hopper to name.
 
 ## Other rules
 - The allowed weights are one range, from the label weight to the maximum, with both ends allowed.
@@ -27,14 +32,30 @@ None.
   zero, and that mustn't stop the line.
 - Among combinations that tie on both weight and waits, any may be picked, but the same input always
   gives the same answer.
+- A hopper's score is the number of samples for which a pick would find a bag, if that one sample
+  were added to its reading. A repeated sample counts each time. The advice is the hopper with the
+  highest score, then the longest wait, then the lowest number.
+- The advice first refuses what a pick refuses, and then bad samples: none, over 16, or any that
+  isn't above zero. After that, if a bag already fits, it says so and names no hopper.
+- Advice takes under a second for any ring of up to 32 hoppers.
 - The simulated scales round down to 0.1 g, so a bag is never lighter than its readings.
-- On misses 1 to 59 in a row, the controller adds a dumpling to the lightest hopper, and on every
-  third it sends the oldest load down the reject chute instead. It only chooses among loaded hoppers
-  in service.
+- On misses 1 to 59 in a row, the controller asks for advice, with nine samples from 20 to 24 g in
+  steps of 0.5 g. A load that will have waited over two minutes by the next cycle is neither named
+  nor counted on for the bag.
+- A hopper that's named gets one dumpling, and that's all the recovery in that cycle. The cycle is
+  still a miss, and counts toward every third.
+- If no top-up helps, the controller adds a dumpling to the lightest hopper, and on every third miss
+  in a row it sends the oldest load down the reject chute instead. It chooses among all the loaded
+  hoppers in service, including those that were left out of the advice.
+- If the advice doesn't return, or is any other answer, the miss is booked and the line stops and
+  says why. Nothing is topped up, refilled, or rejected to get going again.
+- The report counts the advised top-ups, and those whose very next cycle packed a bag. If that next
+  cycle stops the line, a bag that's packed once it's run again doesn't count.
 - Every cycle in which nothing fits is a miss, even with no hopper in service. A filled bag ends the
   run of misses. A top-up, a reject, a hopper's return or a stop for another reason doesn't.
-- The 60th miss in a row is booked, but tops up nothing, refills nothing, and rejects nothing to get
-  going again. Its reason counts the hoppers in service in that cycle, loaded or not.
+- The 60th miss in a row is booked, but asks for no advice, tops up nothing, refills nothing, and
+  rejects nothing to get going again. Its reason counts the hoppers in service in that cycle, loaded
+  or not.
 - If the controller is run again after that stop, the run of misses starts from zero, and the
   shift's totals carry on.
 - A cycle that stops the line takes no simulated time. Its hour gets no row in the report, even if
