@@ -1,9 +1,10 @@
 // Chooses which hoppers of frozen dumplings to open, so that a bag reaches its weight with the
-// least giveaway.
+// least giveaway, and which to top up when nothing fits.
 
 import ./hopper {
   Hopper, bag_urgency, longer_wait_is_more_urgent, max_hoppers, oldest_load_is_more_urgent,
 }
+import ./reach { Reach }
 import ./rules { bag_weight, has_oldest_load, has_waited_longer, is_allowed, may_open }
 import ./search
 
@@ -109,4 +110,67 @@ export fn pick(ring: [Hopper], limits: BagLimits) -> Bag fails NoBag uses nothin
   }
 
   Bag { gates: best.gates, excess_mg: i32(best.weight - limits.label_mg) }
+}
+
+// The most sample weights that one request for advice may have.
+export const max_samples = 16
+
+pub data TopUp {
+  // The hopper that should get one more dumpling, counting from 0.
+  hopper: u8,
+  // How many of the samples would then make a bag. It's at least 1.
+  score: u8,
+}
+
+// Why no hopper is named.
+pub type NoTopUp =
+  // No sample would make a bag, whichever hopper it was added to.
+  | nothing_helps
+  // A bag fits as the ring stands.
+  | already_fits
+  // The label weight isn't above zero, or is above the maximum.
+  | bad_limits
+  // There are more than `max_hoppers`.
+  | too_many_hoppers
+  // There are no samples, or more than `max_samples`, or one isn't above zero.
+  | bad_samples
+
+// Says which hopper to give one more dumpling when nothing fits. Each sample is a weight that the
+// dumpling might have, and the hopper that would make a bag for the most samples is named. If
+// several tie, it's the one that has waited longest, and then the one with the lowest number.
+export fn advise(ring: [Hopper], limits: BagLimits, samples_mg: [i32]) -> TopUp fails NoTopUp
+    uses nothing {
+  if ring.size > max_hoppers { fail :too_many_hoppers }
+  if not 0 < limits.label_mg <= limits.max_mg { fail :bad_limits }
+  if not 1 <= samples_mg.size <= max_samples or samples_mg.any(sample => sample <= 0) {
+    fail :bad_samples
+  }
+
+  reach = Reach(ring, limits.max_mg)
+  if reach.hoppers_between(limits.label_mg, limits.max_mg) != 0 { fail :already_fits }
+
+  // Nothing fits yet, so a bag would have to hold the new dumpling. It helps in any hopper that's
+  // part of a combination which is short by that much.
+  helpful = samples_mg.map(sample => {
+    reach.hoppers_between(Int(limits.label_mg) - sample, Int(limits.max_mg) - sample)
+  })
+
+  best_top_up(ring, helpful) else fail :nothing_helps
+}
+
+// `helpful` has a set of hoppers for each sample. Returns none if they're all empty.
+fn best_top_up(ring: [Hopper], helpful: [u64]) -> TopUp? {
+  require ring.size <= max_hoppers, helpful.size <= max_samples
+
+  var best = 0, best_score = 0
+  for index, hopper in ring {
+    score = helpful.count(hoppers => (hoppers >> index) & 1 == 1)
+    if score > best_score or (score == best_score and hopper.waited_ms > ring[best].waited_ms) {
+      best = index
+      best_score = score
+    }
+  }
+
+  if best_score == 0 { return none }
+  TopUp { hopper: u8(best), score: u8(best_score) }
 }

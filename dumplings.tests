@@ -158,3 +158,135 @@ test "rings of real dumplings agree with the model" {
 
   expect_as_model(ring, between(500_000, 515_000))
 }
+
+const usual_samples: List<i32> = [20, 22, 24]
+
+fn advice_for(ring: [Hopper], samples: [i32] = usual_samples) -> TopUp {
+  advise(ring, between(500, 510), samples)
+}
+
+test "the advice is the hopper that makes a bag for the most samples, among those in service" {
+  var ring = [load(300, 9), load(177, 2), load(250, 4), load(232, 3)]
+  expect advice_for(ring) == TopUp { hopper: 2, score: 3 }
+  ring[3].is_in_service = false
+  expect advice_for(ring) == TopUp { hopper: 0, score: 1 }
+  ring[1].is_in_service = false
+  expect advice_for(ring) fails :nothing_helps
+}
+
+test "different samples may use different combinations" {
+  expect advice_for([load(78, 9), load(90, 5), load(400, 1)]) == TopUp { hopper: 2, score: 3 }
+}
+
+test "a repeated sample counts each time, and a tie goes to the oldest, then the lowest number" {
+  ring = [load(240, 2), load(240, 7), load(240, 7)]
+  expect advice_for(ring, [22, 19, 22]) == TopUp { hopper: 1, score: 2 }
+}
+
+test "an empty hopper isn't topped up, even if one dumpling would be a bag" {
+  empty = load(each(0, -1), 9)
+  expect advice_for([empty, load(480, 1)]) == TopUp { hopper: 1, score: 3 }
+  expect advise([empty], between(20, 25), usual_samples) fails :nothing_helps
+}
+
+test "no hopper is named if a bag already fits" {
+  expect advice_for(ring_of([250, each(250, 260)])) fails :already_fits
+}
+
+test "bad samples are refused, even if a bag already fits" {
+  ring = ring_of([250, 250])
+  expect advice_for(ring, []) fails :bad_samples
+  expect advice_for(ring, List.filled(17, i32(22))) fails :bad_samples
+  expect advice_for(ring, [20, each(0, -1, i32.min_value()), 24]) fails :bad_samples
+}
+
+test "what a pick refuses comes before bad samples" {
+  expect advise(ring_of([250, 250]), between(each(0, -1, 511), 510), []) fails :bad_limits
+  expect advise(List.filled(41, load(250)), between(each(0, 500), 510), []) fails :too_many_hoppers
+}
+
+test "any of 40 hoppers can be named, for all of 16 samples" {
+  index = each(0..40)
+  var ring = List.filled(40, load(600, 9))
+  ring[index] = load(480)
+  expect advice_for(ring, List.filled(16, i32(22))) == TopUp { hopper: u8(index), score: 16 }
+}
+
+test "no top-up helps a ring with no hoppers" { expect advice_for([]) fails :nothing_helps }
+
+test "the largest readings and samples don't overflow" {
+  most = i32.max_value()
+  ring = ring_of([most - 1, i32.min_value(), most - 2, 2])
+  expect advise(ring[..3], between(most, most), [most, 2, 3]) == TopUp { hopper: 2, score: 1 }
+  expect advise(ring, between(1, 1), [most]) fails :nothing_helps
+}
+
+// The model adds each sample to each hopper in turn, and asks for a pick.
+fn fits(ring: [Hopper], limits: BagLimits) -> Bool {
+  _ = pick(ring, limits) catch :nothing_fits { return false }
+  true
+}
+
+fn model_score(ring: [Hopper], index: Int, limits: BagLimits, samples: [i32]) -> Int {
+  if not ring[index].is_in_service or ring[index].weight_mg <= 0 { return 0 }
+
+  var score = 0
+  for sample in samples {
+    var topped_up = copy ring
+    topped_up[index].weight_mg += sample
+    if fits(topped_up, limits) { score += 1 }
+  }
+
+  score
+}
+
+fn expect_advice_as_model(ring: [Hopper], limits: BagLimits, samples: [i32]) {
+  if fits(ring, limits) {
+    expect advise(ring, limits, samples) fails :already_fits
+    return
+  }
+
+  var ranks = List<(Int, u32, Int)>()
+  for index, one in ring {
+    ranks.push((model_score(ring, index, limits, samples), one.waited_ms, -index))
+  }
+
+  if ranks.sorted().last() is some((score, _, minus_index)) and score > 0 {
+    expect advise(ring, limits, samples) == TopUp { hopper: u8(-minus_index), score: u8(score) }
+  } else {
+    expect advise(ring, limits, samples) fails :nothing_helps
+  }
+}
+
+type SmallSample = i32 where 1 <= it <= 8
+type SmallSamples = List<SmallSample> where 1 <= it.size <= 16
+
+test "advice for small rings agrees with the model" (
+  loads: SmallRing,
+  label: SmallLabel,
+  slack: SmallSlack,
+  samples: SmallSamples,
+) {
+  ring = loads.map(((weight_mg, waited_ms, is_in_service)) => {
+    Hopper { weight_mg, waited_ms, is_in_service }
+  })
+
+  expect_advice_as_model(ring, between(label, label + slack), samples.map(sample => i32(sample)))
+}
+
+// Loads come in steps of 4 g and no bag does, so nothing fits, and many combinations weigh the
+// same.
+test "advice for rings in which nothing fits agrees with the model" {
+  var rng = random.new(each(0..200))
+  var ring = List<Hopper>(), samples = List<i32>()
+  for _ in 0..4 + rng.below(9) {
+    ring.push(Hopper {
+      weight_mg: i32(4000 * rng.below(60)),
+      waited_ms: u32(1000 * rng.below(3)),
+      is_in_service: rng.below(10) > 0,
+    })
+  }
+
+  for _ in 0..=rng.below(16) { samples.push(i32(500 * (1 + rng.below(60)))) }
+  expect_advice_as_model(ring, between(501_000, 503_000), samples)
+}
