@@ -2,7 +2,7 @@
 
 A library for a packing line's C controller. It chooses which hoppers of frozen dumplings to open, so
 that each bag reaches its weight with the least giveaway. It lists the weights that each half of the
-ring can make, and then meets in the middle.
+ring can make, and then meets in the middle. When nothing fits, it can say which hopper to top up.
 
 ## Calling it
 Build the header and the archive:
@@ -47,6 +47,53 @@ free. A call takes a few microseconds with 14 hoppers, and the worst case for 40
 It asks for under 80 MB, though with malloc's leftovers a process can reach 85. If memory runs out,
 `dumplings_pick` aborts the process, while `dumplings_try_pick` returns a status, as in
 hosts/c/controller.c.
+
+## When nothing fits
+`dumplings_advise` says which hopper should get one more dumpling. It takes the same ring and limits,
+and 1 to 16 samples of what that dumpling might weigh. Save this as dist/advice.c:
+
+```c
+#include <stdio.h>
+#include "dumplings.h"
+
+int main(void) {
+  dumplings_Hopper ring[] = {
+    {.weight_mg = 300000, .waited_ms = 9000, .is_in_service = true},
+    {.weight_mg = 177000, .waited_ms = 2000, .is_in_service = true},
+    {.weight_mg = 250000, .waited_ms = 4000, .is_in_service = true},
+    {.weight_mg = 232000, .waited_ms = 3000, .is_in_service = true},
+  };
+  dumplings_BagLimits limits = {.label_mg = 500000, .max_mg = 510000};
+  int32_t samples_mg[] = {20000, 22000, 24000};
+
+  dumplings_TopUpOrNoTopUp advice = dumplings_advise((dumplings_HopperSlice){ring, 4}, &limits,
+                                                     (dumplings_I32Slice){samples_mg, 3});
+  if (advice.kind == dumplings_TopUpOrNoTopUp_ok) {
+    printf("Top up hopper %d, for a bag with %d of 3 samples\n", advice.ok.hopper, advice.ok.score);
+  } else if (advice.failed == dumplings_NoTopUp_nothing_helps) {
+    puts("No top-up helps");
+  } else if (advice.failed == dumplings_NoTopUp_already_fits) {
+    puts("A bag already fits");
+  } else {
+    puts("Bad request");
+    return 1;
+  }
+}
+```
+
+    cc -O2 -iquote dist/c dist/advice.c dist/c/libdumplings.a -pthread -o dist/advice
+    dist/advice
+
+It names hopper 2, with a score of 3. A hopper's score is the number of samples that would make a bag
+if added to its reading. Hoppers 2 and 3 hold 482 g together, so both score 3, and hopper 2 has waited
+longer. If the waits tie too, the lowest number is named.
+
+The advice looks only one dumpling ahead, so a range that suits the dumplings badly still misses
+often.
+
+The worst case takes about 0.03 s for 32 hoppers, and about 0.6 s for 40. For 40 it asks for under
+50 MB, though with malloc's leftovers a process can reach 60. If memory runs out, `dumplings_advise`
+aborts the process, while `dumplings_try_advise` returns a status.
 
 ## The demo
 hosts/c has a controller for a simulated ring of 14 hoppers, with made-up dumplings of about 22 g and
@@ -96,8 +143,8 @@ that the answer is obeyed.
 
 ## What's only tested
 Everything in C is only tested, by test/hosts.sh.
-- **The library, from C:** passing values in and out, the example above, and the memory that the
-  largest search asks for.
+- **The library, from C:** passing values in and out, the examples above, the memory that the
+  largest search and the hardest advice ask for, and that advice for 32 hoppers takes under a second.
 - **The controller.** hosts/c/audit.c follows every cycle of 34 whole shifts, 5,000 odd rings and
   600 longer runs with many misses. Four of the shifts keep stopping, and are started again. It sees
   each gate open, times the loads, tries every combination and keeps its own books. It checks that:

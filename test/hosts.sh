@@ -22,12 +22,20 @@ expect_misses_to_stop() {
 
 compile -o dist/pick_test hosts/c/pick_test.c
 dist/pick_test
+compile -o dist/advice_test hosts/c/advice_test.c
+dist/advice_test
 
-# README.md's example builds as it's shown there, and gives the answer that it describes.
-sed -n '/^```c$/,/^```$/p' README.md | grep -v '^```' > dist/example.c
-cc $flags dist/example.c dist/c/libdumplings.a -pthread -o dist/example
-dist/example > dist/printed.txt
+# README.md's examples build as they're shown there, and give the answers that it describes.
+run_example() {
+  sed -n "/Save this as dist.$1.c:/,/^\`\`\`\$/p" README.md | sed '1,/^```c$/d; $d' > "dist/$1.c"
+  cc $flags "dist/$1.c" dist/c/libdumplings.a -pthread -o "dist/$1"
+  "dist/$1" > dist/printed.txt
+}
+
+run_example example
 printf 'Open hopper 0\nOpen hopper 3\nExpect 1000 mg over\n' | diff - dist/printed.txt
+run_example advice
+echo 'Top up hopper 2, for a bag with 3 of 3 samples' | diff - dist/printed.txt
 
 # The tests' copy of the controller reaches the line and the library through hosts/c/spy.c.
 cc $flags -Dline_open_gate=spy_open_gate -Dline_drop_dumpling=spy_drop_dumpling \
