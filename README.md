@@ -107,13 +107,19 @@ the occasional jam. It runs an eight-hour shift, and reports how much food that 
 The arguments are the label weight and the maximum, in grams, and a seed. Without them it packs bags
 of 500 to 510 g, and the report ends:
 
-    Packed 28709 bags of 500 g, 14370.3 kg in all.
-    Gave away 15.80 kg, which is 0.55 g a bag or 0.11%. The scales expected 8.51 kg.
-    Nothing fitted in 91 cycles.
-    Rejected 1.73 kg to get going again, and 1.83 kg that had thawed.
+    Packed 28710 bags of 500 g, 14370.7 kg in all.
+    Gave away 15.69 kg, which is 0.55 g a bag or 0.11%. The scales expected 8.46 kg.
+    Nothing fitted in 90 cycles.
+    Topped up 85 times on advice, and a bag followed 49 times.
+    Rejected 0.20 kg to get going again, and 2.26 kg that had thawed.
 
 The maximum is a limit on the readings. The scales round down to 0.1 g, so a bag may really weigh up
 to 0.1 g more for each hopper opened.
+
+When nothing fits, the controller asks for advice, and adds one dumpling to the hopper that's named.
+Only if no top-up helps does it recover blindly, by topping up the lightest hopper, or on every third
+miss by rejecting the oldest load. The report counts the advised top-ups, and those whose very next
+cycle packed a bag.
 
 If nothing fits in 60 cycles in a row, which is a minute, the settings are wrong or the machine
 needs attention. The line stops, prints the report so far, and then gives the reason on standard
@@ -152,13 +158,17 @@ Everything in C is only tested, by test/hosts.sh.
   - it really weighs no less than its readings, and under 0.1 g more for each hopper opened
   - only that bag's loads fall into it, and rejected ones never do
   - when nothing fits, the gates stay shut, apart from the rejects that NOTES.md gives
-  - the right hopper is topped up or rejected, on the right miss, and a top-up doesn't renew a load
+  - advice is asked for on misses 1 to 59, and counts on no load that's about to thaw
+  - the best hopper for the nine samples is topped up if any would help, and then nothing is rejected
+    to get going again
+  - otherwise the right hopper is topped up or rejected, on the right miss
+  - a top-up doesn't renew a load
   - the line stops on the 60th miss in a row and no sooner, says why, and adds no more food
   - loads are rejected as thawed after two minutes, and no sooner
   - a jammed or empty hopper stays shut, and all the food is accounted for, even after a stop
 - **Other stops.** After bad limits, any other refusal but that nothing fits, or a pick that runs
   out of memory, the line stops and says why, and nothing is packed or topped up.
-- **The report.** Each figure is compared with the audit's for eight whole shifts, eight that stop
+- **The report.** Each figure is compared with the audit's for nine whole shifts, eleven that stop
   for misses and one that runs out of memory. The lines shown above are compared too. A report that
   can't be written is a failure.
 

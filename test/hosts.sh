@@ -39,7 +39,8 @@ echo 'Top up hopper 2, for a bag with 3 of 3 samples' | diff - dist/printed.txt
 
 # The tests' copy of the controller reaches the line and the library through hosts/c/spy.c.
 cc $flags -Dline_open_gate=spy_open_gate -Dline_drop_dumpling=spy_drop_dumpling \
-  -Ddumplings_try_pick=spy_try_pick -c -o dist/spied_controller.o hosts/c/controller.c
+  -Ddumplings_try_pick=spy_try_pick -Ddumplings_try_advise=spy_try_advise \
+  -c -o dist/spied_controller.o hosts/c/controller.c
 audited_line='dist/spied_controller.o hosts/c/spy.c hosts/c/audit.c hosts/c/line.c'
 
 compile -o dist/controller_test hosts/c/controller_test.c $audited_line
@@ -54,25 +55,27 @@ dist/shift 500 510 1 | cmp - dist/report.txt
 diff test/reports/500-510.txt dist/report.txt
 dist/shift 1000 1020 7 > dist/printed.txt
 diff test/reports/1000-1020-7.txt dist/printed.txt
+dist/shift 1000 1020 > dist/printed.txt
+diff test/reports/1000-1020.txt dist/printed.txt
 dist/shift 400 410 > dist/printed.txt
 diff test/reports/400-410.txt dist/printed.txt
 
-# Every figure in the report agrees with an audit of the same shift. After two ordinary shifts come
+# Every figure in the report agrees with an audit of the same shift. After three ordinary shifts come
 # two that often miss, two that mostly do (up to 59 times in a row), and one with much giveaway.
 # The last rejects more milligrams than fit in an int32_t, both as thawed and to get going again.
 compile -o dist/report_test hosts/c/report_test.c $audited_line
-for arguments in '500 510 1' '1000 1020 7' '400 410 1' '5000 5001 1' '500 500 15' '150 155 25' \
-  '30 100 4' '600000 601000 5'; do
+for arguments in '500 510 1' '1000 1020 7' '1000 1020 1' '400 410 1' '5000 5001 1' '250 255 83' \
+  '150 155 432' '30 100 4' '600000 601000 5'; do
   dist/report_test $arguments > dist/audited.txt
   dist/shift $arguments > dist/printed.txt
   diff dist/audited.txt dist/printed.txt
 done
 
 # So does the report of a shift that misses 60 in a row, and its reason. Two of these always miss,
-# two mostly do, one stops in its third hour, and one in the last cycle of its second. The last two
+# five mostly do, one stops in its third hour, and one in the last cycle of its first. The last two
 # are of the largest bag, and pack none and two.
-for arguments in '5 10 1' '10 12 1' '5000 5000 2' '250 255 3' '1000 1020 1' '250 255 2364' \
-  '2147483 2147483 5' '2147483 2147483 11040'; do
+for arguments in '5 10 1' '10 12 1' '5000 5000 2' '250 255 3' '250 255 2364' '500 500 15' \
+  '150 155 25' '250 255 19' '500 500 435' '2147483 2147483 5' '2147483 2147483 11040'; do
   expect_misses_to_stop $arguments
   dist/report_test $arguments > dist/audited.txt 2> dist/audited_stop.txt ||
     { cat dist/audited_stop.txt >&2; exit 1; }
@@ -82,7 +85,7 @@ done
 
 # README.md shows how the usual report ends.
 sed -n '/^    Packed /,/^    Rejected /s/^    //p' README.md > dist/readme.txt
-tail -n 4 dist/report.txt | diff dist/readme.txt -
+tail -n 5 dist/report.txt | diff dist/readme.txt -
 
 # A shift that runs out of memory in its second hour says so, and reports what it packed until then.
 compile -o dist/starved_shift -DPICKS_LEFT=5000 hosts/c/shift.c $audited_line
@@ -119,24 +122,26 @@ Hour   Bags  Missed   Given away
 
 Packed 0 bags of 10 g, 0.0 kg in all.
 Nothing fitted in 60 cycles.
+Topped up 0 times on advice, and a bag followed 0 times.
 Rejected 1.03 kg to get going again, and 0.00 kg that had thawed.
 END
 echo "$stopped_for_misses, with 14 of 14 hoppers in service" | diff - dist/stopped.txt
 sed -n '/^    The line stopped /s/^    //p' README.md | diff - dist/stopped.txt
 
-# This bag can be made, but not in the first minute.
-expect_misses_to_stop 200 204
+# This bag can be made, but not in the first minute, even with advice.
+expect_misses_to_stop 200 200
 grep -q '^Packed 0 bags of 200 g' dist/printed.txt
 grep -qx 'Nothing fitted in 60 cycles\.' dist/printed.txt
-grep -q '^Rejected 1\.67 kg to get going again' dist/printed.txt
+grep -qx 'Topped up 5 times on advice, and a bag followed 0 times\.' dist/printed.txt
+grep -q '^Rejected 1\.60 kg to get going again' dist/printed.txt
 echo "$stopped_for_misses, with 14 of 14 hoppers in service" | diff - dist/stopped.txt
 
-# This shift goes well until its third hour.
-expect_misses_to_stop 1000 1020
+# This shift keeps going until its third hour.
+expect_misses_to_stop 250 255 19
 [ "$(awk '/^ / { printf "%s,", $1 }' dist/printed.txt)" = 1,2, ]
-grep -q '^Packed 9256 bags of 1000 g' dist/printed.txt
-grep -qx 'Nothing fitted in 68 cycles\.' dist/printed.txt
-grep -qx 'Rejected 4\.86 kg to get going again, and 1\.02 kg that had thawed\.' dist/printed.txt
+grep -q '^Packed 2829 bags of 250 g' dist/printed.txt
+grep -qx 'Nothing fitted in 6217 cycles\.' dist/printed.txt
+grep -qx 'Rejected 130\.64 kg to get going again, and 0\.67 kg that had thawed\.' dist/printed.txt
 
 for arguments in '500' '0 10' '500 499' '500g 510' '500 9999999' '500 510 -1' '500 510 1 1'; do
   status=0

@@ -10,8 +10,9 @@ typedef struct {
   int64_t reading_mg[HOPPERS];
   int64_t waited_ms[HOPPERS];
   uint64_t jammed;
-  uint64_t thawed;  // In service, with a load that has waited over two minutes.
-  uint64_t ready;   // In service, with a load that may be packed.
+  uint64_t thawed;   // In service, with a load that has waited over two minutes.
+  uint64_t ready;    // In service, with a load that may be packed.
+  uint64_t lasting;  // Ready, and still will be in the next cycle.
 } Ring;
 
 static bool has(uint64_t hoppers, int index) { return hoppers >> index & 1; }
@@ -38,6 +39,7 @@ static Ring look_at_ring(const Audit *audit) {
     } else if (ring.reading_mg[i] > 0) {
       if (ring.waited_ms[i] > 2 * 60 * 1000) ring.thawed |= bit;
       else ring.ready |= bit;
+      if (ring.waited_ms[i] + 1000 <= 2 * 60 * 1000) ring.lasting |= bit;
     }
   }
   return ring;
@@ -86,11 +88,40 @@ static uint64_t best_gates(const Ring *ring, dumplings_BagLimits limits) {
   return best;
 }
 
+// Tries each sample in every combination of the lasting loads, and returns the hopper that the
+// advice has to name, or -1 if no top-up helps.
+static int best_top_up(const Ring *ring, dumplings_BagLimits limits) {
+  enum { SAMPLES = 9 };
+  static int64_t reading_mg[1 << HOPPERS];
+  uint64_t helps_in[SAMPLES] = {0};
+  for (uint64_t gates = 0; (gates = (gates - ring->lasting) & ring->lasting) != 0;) {
+    int64_t mg = reading_mg[gates & (gates - 1)] + ring->reading_mg[__builtin_ctzll(gates)];
+    reading_mg[gates] = mg;
+    if (mg + 24000 < limits.label_mg || mg + 20000 > limits.max_mg) continue;
+    for (int sample = 0; sample < SAMPLES; sample++) {
+      int64_t bag_mg = mg + 20000 + 500 * sample;
+      if (limits.label_mg <= bag_mg && bag_mg <= limits.max_mg) helps_in[sample] |= gates;
+    }
+  }
+
+  for (int wanted = SAMPLES; wanted > 0; wanted--) {
+    int oldest = -1;
+    for (int i = HOPPERS - 1; i >= 0; i--) {
+      int score = 0;
+      for (int sample = 0; sample < SAMPLES; sample++) score += has(helps_in[sample], i);
+      if (score != wanted) continue;
+      if (oldest < 0 || ring->waited_ms[i] >= ring->waited_ms[oldest]) oldest = i;
+    }
+    if (oldest >= 0) return oldest;
+  }
+  return -1;
+}
+
 static void check_bag(const Ring *ring, uint64_t gates, Shift *books) {
   int64_t reading_mg = sum(ring->reading_mg, gates), true_mg = sum(ring->true_mg, gates);
   EXPECT(books->limits.label_mg <= reading_mg && reading_mg <= books->limits.max_mg);
   EXPECT(reading_mg <= true_mg && true_mg < reading_mg + __builtin_popcountll(gates) * 100);
-  EXPECT(spy.bagged == gates && spy.topped_up == 0);
+  EXPECT(spy.bagged == gates && spy.topped_up == 0 && spy.advice_calls == 0);
 
   books->bags++;
   books->packed_mg += true_mg;
@@ -103,20 +134,25 @@ static int only_one(const Ring *ring, uint64_t hoppers) {
   return __builtin_ctzll(hoppers);
 }
 
-// The gates stay shut, except that every third miss in a row rejects the oldest load. The 60th
-// changes nothing, and has to stop the line. Returns whether this is that one.
+// The gates stay shut, except that every third miss in a row rejects the oldest load if no top-up
+// helps. The 60th changes nothing, and has to stop the line. Returns whether this is that one.
 static bool check_miss(const Ring *ring, uint64_t gates, Shift *books) {
   EXPECT(spy.bagged == 0);
   books->missed_cycles++;
   books->misses_in_a_row++;
 
   if (books->misses_in_a_row == 60) {
-    EXPECT(gates == 0 && spy.topped_up == 0);
+    EXPECT(gates == 0 && spy.topped_up == 0 && spy.advice_calls == 0);
     books->misses_in_a_row = 0;
     return true;
   }
 
-  if (ring->ready == 0) {
+  EXPECT(spy.advice_calls == 1);
+  int advised = best_top_up(ring, books->limits);
+  if (advised >= 0) {
+    EXPECT(gates == 0 && only_one(ring, spy.topped_up) == advised);
+    books->advised_top_ups++;
+  } else if (ring->ready == 0) {
     EXPECT(gates == 0 && spy.topped_up == 0);
   } else if (books->misses_in_a_row % 3 == 0) {
     EXPECT(spy.topped_up == 0);
@@ -158,6 +194,8 @@ static void check_totals(const Audit *audit) {
   EXPECT(shift->expected_excess_mg == books->expected_excess_mg);
   EXPECT(shift->missed_cycles == books->missed_cycles);
   EXPECT(shift->misses_in_a_row == books->misses_in_a_row);
+  EXPECT(shift->advised_top_ups == books->advised_top_ups);
+  EXPECT(shift->bags_after_advice == books->bags_after_advice);
   EXPECT(shift->thawed_mg == books->thawed_mg);
   EXPECT(shift->cleared_mg == books->cleared_mg);
   EXPECT(audit->line.bagged_mg == books->packed_mg);
@@ -204,14 +242,17 @@ const char *audit_cycle(Audit *audit) {
 
   uint64_t gates = spy.opened & ring.ready;
   uint64_t best = best_gates(&ring, audit->books.limits);
+  int64_t advised_before = audit->books.advised_top_ups;
   bool must_stop = false;
   if (best != 0) {
     EXPECT(sum(ring.reading_mg, gates) == sum(ring.reading_mg, best));
     EXPECT(!has_waited_longer(&ring, best, gates));
     check_bag(&ring, gates, &audit->books);
+    audit->books.bags_after_advice += audit->books.was_just_advised;
   } else {
     must_stop = check_miss(&ring, gates, &audit->books);
   }
+  audit->books.was_just_advised = audit->books.advised_top_ups > advised_before;
 
   EXPECT((problem != NULL) == must_stop);
   check_totals(audit);

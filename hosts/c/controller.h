@@ -12,6 +12,9 @@ typedef struct {
   int64_t expected_excess_mg;  // What the library expected from the scales' readings.
   int64_t missed_cycles;       // Those in which nothing fitted.
   int64_t misses_in_a_row;
+  int64_t advised_top_ups;
+  int64_t bags_after_advice;   // Those packed in the very next cycle after an advised top-up.
+  bool was_just_advised;       // Whether the last cycle topped up on advice.
   int64_t thawed_mg;           // Rejected because it had waited too long.
   int64_t cleared_mg;          // Rejected to get the line going again.
   char stop_reason[96];        // Holds run_cycle's answer when misses stop the line.

@@ -244,6 +244,38 @@ static void test_a_run_of_misses_carries_on_after_another_stop(void) {
   expect_next_cycle_to_stop(&audit, "nothing fitted in 60 cycles in a row");
 }
 
+// All the other hoppers are jammed for good. One more dumpling makes these two a bag.
+static Line line_with_two_loads(int64_t first_waited_ms) {
+  Line line = line_with_jams(2, INT64_MAX);
+  set_load(&line, 0, 250000, first_waited_ms);
+  set_load(&line, 1, 232000, 0);
+  return line;
+}
+
+static void test_a_load_that_will_last_another_cycle_is_topped_up_on_advice(void) {
+  Audit audit = audit_new(line_with_two_loads(119000), usual_limits);
+  run_cycles(&audit, 1);
+  EXPECT(spy.topped_up == 1 << 0 && audit.shift.missed_cycles == 1);
+  EXPECT(audit.shift.advised_top_ups == 1 && audit.shift.bags_after_advice == 0);
+  run_cycles(&audit, 1);
+  EXPECT(spy.bagged == 3 && audit.shift.bags_after_advice == 1);
+}
+
+// Hopper 1 is topped up as the lightest, and not for a bag that hopper 0 would have to be in.
+static void test_a_load_that_is_about_to_thaw_is_left_out_of_the_advice(int64_t waited_ms) {
+  Audit audit = audit_new(line_with_two_loads(waited_ms), usual_limits);
+  run_cycles(&audit, 1);
+  EXPECT(spy.topped_up == 1 << 1 && audit.shift.advised_top_ups == 0);
+}
+
+static void test_a_third_miss_rejects_nothing_if_a_top_up_helps(void) {
+  Line line = line_with_two_loads(0);
+  line.hoppers[0].jammed_until_ms = line.hoppers[1].jammed_until_ms = 2 * CYCLE_MS;
+  Audit audit = audit_new(line, usual_limits);
+  run_cycles(&audit, 3);
+  EXPECT(spy.topped_up == 1 << 0 && spy.opened == 0 && audit.shift.advised_top_ups == 1);
+}
+
 #define ANY_OF(values) values[rand() % (sizeof values / sizeof *values)]
 
 // A real shift seldom has ties, many jams or a long run of misses. So few values make them common.
@@ -385,6 +417,10 @@ int main(void) {
   test_a_line_that_is_run_again_gets_60_more_cycles();
   test_the_60th_miss_rejects_a_thawed_load_and_refills_nothing();
   test_a_run_of_misses_carries_on_after_another_stop();
+  test_a_load_that_will_last_another_cycle_is_topped_up_on_advice();
+  test_a_load_that_is_about_to_thaw_is_left_out_of_the_advice(119001);
+  test_a_load_that_is_about_to_thaw_is_left_out_of_the_advice(120000);
+  test_a_third_miss_rejects_nothing_if_a_top_up_helps();
   test_odd_rings();
   test_long_runs_without_a_bag();
   test_a_cycle_that_stops_keeps_thawed_loads_out_of_the_bag();

@@ -55,6 +55,8 @@ int main(int argc, char **argv) {
            100.0 * all.giveaway_mg / books->packed_mg, kilograms(books->expected_excess_mg));
   }
   printf("Nothing fitted in %lld cycles.\n", all.misses);
+  printf("Topped up %lld times on advice, and a bag followed %lld times.\n",
+         (long long)books->advised_top_ups, (long long)books->bags_after_advice);
   printf("Rejected %.2f kg to get going again, and %.2f kg that had thawed.\n",
          kilograms(books->cleared_mg), kilograms(books->thawed_mg));
   if (problem != NULL) fprintf(stderr, "The line stopped with its gates shut: %s\n", problem);

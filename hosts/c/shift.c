@@ -33,6 +33,8 @@ static void print_totals(const Shift *shift) {
            100.0 * giveaway_mg(shift) / shift->packed_mg, shift->expected_excess_mg / 1e6);
   }
   printf("Nothing fitted in %" PRId64 " cycles.\n", shift->missed_cycles);
+  printf("Topped up %" PRId64 " times on advice, and a bag followed %" PRId64 " times.\n",
+         shift->advised_top_ups, shift->bags_after_advice);
   printf("Rejected %.2f kg to get going again, and %.2f kg that had thawed.\n",
          shift->cleared_mg / 1e6, shift->thawed_mg / 1e6);
 }

@@ -31,9 +31,14 @@ void spy_drop_dumpling(Line *line, int index) {
 
 static void *allocate(void *context, size_t size) {
   (void)context;
-  if (fault.picks_left == 0) return NULL;
   spy.blocks_held++;
   return malloc(size);
+}
+
+static void *refuse(void *context, size_t size) {
+  (void)context;
+  (void)size;
+  return NULL;
 }
 
 static void release(void *context, void *block) {
@@ -44,7 +49,7 @@ static void release(void *context, void *block) {
 
 dumplings_TryStatus spy_try_pick(dumplings_Heap *heap, dumplings_HopperSlice ring,
                                  const dumplings_BagLimits *limits, dumplings_BagOrNoBag *answer) {
-  heap->allocate = allocate;
+  heap->allocate = fault.picks_left == 0 ? refuse : allocate;
   heap->release = release;
   dumplings_TryStatus status = dumplings_try_pick(heap, ring, limits, answer);
   if (fault.picks_left > 0) {
@@ -55,4 +60,13 @@ dumplings_TryStatus spy_try_pick(dumplings_Heap *heap, dumplings_HopperSlice rin
   EXPECT(status == dumplings_OUT_OF_MEMORY);
   *answer = fault.leftovers;
   return fault.status;
+}
+
+dumplings_TryStatus spy_try_advise(dumplings_Heap *heap, dumplings_HopperSlice ring,
+                                   const dumplings_BagLimits *limits, dumplings_I32Slice samples_mg,
+                                   dumplings_TopUpOrNoTopUp *answer) {
+  spy.advice_calls++;
+  heap->allocate = allocate;
+  heap->release = release;
+  return dumplings_try_advise(heap, ring, limits, samples_mg, answer);
 }

@@ -10,6 +10,7 @@ typedef struct {
   uint64_t topped_up;  // Bit i says that hopper i was given one more dumpling.
   bool has_repeated;   // Whether one of those happened twice to the same hopper.
   int blocks_held;     // Those that the library allocated, and that haven't been freed.
+  int advice_calls;
 } Spy;
 
 // Once `picks_left` is down to zero, the library is refused all memory, so that it really stops.
@@ -26,3 +27,6 @@ int32_t spy_open_gate(Line *line, int index, Destination destination);
 void spy_drop_dumpling(Line *line, int index);
 dumplings_TryStatus spy_try_pick(dumplings_Heap *heap, dumplings_HopperSlice ring,
                                  const dumplings_BagLimits *limits, dumplings_BagOrNoBag *answer);
+dumplings_TryStatus spy_try_advise(dumplings_Heap *heap, dumplings_HopperSlice ring,
+                                   const dumplings_BagLimits *limits, dumplings_I32Slice samples_mg,
+                                   dumplings_TopUpOrNoTopUp *answer);

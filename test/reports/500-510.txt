@@ -1,14 +1,15 @@
 Hour   Bags  Missed   Given away
-   1   3595       5       1675 g
-   2   3596       4       1704 g
-   3   3581      19       2245 g
-   4   3578      22       2563 g
-   5   3596       4       1394 g
-   6   3585      15       2254 g
-   7   3591       9       1834 g
-   8   3587      13       2129 g
+   1   3583      17       1851 g
+   2   3594       6       1609 g
+   3   3577      23       2533 g
+   4   3594       6       1698 g
+   5   3583      17       2184 g
+   6   3600       0       1585 g
+   7   3583      17       2230 g
+   8   3596       4       1995 g
 
-Packed 28709 bags of 500 g, 14370.3 kg in all.
-Gave away 15.80 kg, which is 0.55 g a bag or 0.11%. The scales expected 8.51 kg.
-Nothing fitted in 91 cycles.
-Rejected 1.73 kg to get going again, and 1.83 kg that had thawed.
+Packed 28710 bags of 500 g, 14370.7 kg in all.
+Gave away 15.69 kg, which is 0.55 g a bag or 0.11%. The scales expected 8.46 kg.
+Nothing fitted in 90 cycles.
+Topped up 85 times on advice, and a bag followed 49 times.
+Rejected 0.20 kg to get going again, and 2.26 kg that had thawed.
