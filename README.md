@@ -167,7 +167,8 @@ Everything in C is only tested, by test/hosts.sh.
   - loads are rejected as thawed after two minutes, and no sooner
   - a jammed or empty hopper stays shut, and all the food is accounted for, even after a stop
 - **Other stops.** After bad limits, any other refusal but that nothing fits, or a pick that runs
-  out of memory, the line stops and says why, and nothing is packed or topped up.
+  out of memory, the line stops and says why, and nothing is packed or topped up. So it does
+  after advice that doesn't return, or gives any answer but a hopper or that no top-up helps.
 - **The report.** Each figure is compared with the audit's for nine whole shifts, eleven that stop
   for misses and one that runs out of memory. The lines shown above are compared too. A report that
   can't be written is a failure.

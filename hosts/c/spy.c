@@ -9,6 +9,7 @@
 
 Spy spy;
 Fault fault = {.picks_left = PICKS_LEFT, .status = dumplings_OUT_OF_MEMORY};
+AdviceFault advice_fault;
 
 static void record(uint64_t *hoppers, int index) {
   EXPECT(0 <= index && index < HOPPERS);
@@ -66,7 +67,12 @@ dumplings_TryStatus spy_try_advise(dumplings_Heap *heap, dumplings_HopperSlice r
                                    const dumplings_BagLimits *limits, dumplings_I32Slice samples_mg,
                                    dumplings_TopUpOrNoTopUp *answer) {
   spy.advice_calls++;
-  heap->allocate = allocate;
+  heap->allocate = advice_fault.is_on ? refuse : allocate;
   heap->release = release;
-  return dumplings_try_advise(heap, ring, limits, samples_mg, answer);
+  dumplings_TryStatus status = dumplings_try_advise(heap, ring, limits, samples_mg, answer);
+  if (!advice_fault.is_on) return status;
+
+  EXPECT(status == dumplings_OUT_OF_MEMORY);
+  *answer = advice_fault.leftovers;
+  return advice_fault.status;
 }

@@ -1,5 +1,5 @@
-// Records what the controller does to the line, and can make its pick stop. test/hosts.sh builds
-// the tests' copy of controller.c so that it calls these functions, and each passes the call on.
+// Records what the controller does to the line, and can make its pick or its advice stop. The
+// tests' copy of controller.c is built to call these functions, and each passes the call on.
 #pragma once
 #include "dumplings.h"
 #include "line.h"
@@ -20,8 +20,16 @@ typedef struct {
   dumplings_BagOrNoBag leftovers;  // What it finds in the answer that was never written.
 } Fault;
 
+// The same for advice, while `is_on`.
+typedef struct {
+  bool is_on;
+  dumplings_TryStatus status;
+  dumplings_TopUpOrNoTopUp leftovers;
+} AdviceFault;
+
 extern Spy spy;
 extern Fault fault;
+extern AdviceFault advice_fault;
 
 int32_t spy_open_gate(Line *line, int index, Destination destination);
 void spy_drop_dumpling(Line *line, int index);
