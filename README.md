@@ -148,7 +148,7 @@ The proofs stop where C begins. They don't say that the ring which was passed in
 that the answer is obeyed.
 
 ## What's only tested
-Everything in C is only tested, by test/hosts.sh.
+Everything in C is only tested, by test/hosts.sh and test/blind.sh.
 - **The library, from C:** passing values in and out, the examples above, the memory that the
   largest search and the hardest advice ask for, and that advice for 32 hoppers takes under a second.
 - **The controller.** hosts/c/audit.c follows every cycle of 34 whole shifts, 5,000 odd rings and
@@ -166,6 +166,9 @@ Everything in C is only tested, by test/hosts.sh.
   - the line stops on the 60th miss in a row and no sooner, says why, and adds no more food
   - loads are rejected as thawed after two minutes, and no sooner
   - a jammed or empty hopper stays shut, and all the food is accounted for, even after a stop
+- **Blind recovery.** The controller's tests run a second time with the advice always saying that no
+  top-up helps. Eight more reports are audited that way, and five are compared with what the line
+  printed before it had advice.
 - **Other stops.** After bad limits, any other refusal but that nothing fits, or a pick that runs
   out of memory, the line stops and says why, and nothing is packed or topped up. So it does
   after advice that doesn't return, or gives any answer but a hopper or that no top-up helps.

@@ -148,7 +148,7 @@ static bool check_miss(const Ring *ring, uint64_t gates, Shift *books) {
   }
 
   EXPECT(spy.advice_calls == 1);
-  int advised = best_top_up(ring, books->limits);
+  int advised = IS_BLIND ? -1 : best_top_up(ring, books->limits);
   if (advised >= 0) {
     EXPECT(gates == 0 && only_one(ring, spy.topped_up) == advised);
     books->advised_top_ups++;

@@ -488,7 +488,7 @@ static void test_advice(void) {
 }
 
 int main(void) {
-  test_advice();
+  if (!IS_BLIND) test_advice();
   test_any_hopper_can_make_the_best_bag();
   test_the_oldest_load_goes_first_from_any_hopper();
   test_a_top_up_gets_the_line_going();

@@ -67,6 +67,12 @@ dumplings_TryStatus spy_try_advise(dumplings_Heap *heap, dumplings_HopperSlice r
                                    const dumplings_BagLimits *limits, dumplings_I32Slice samples_mg,
                                    dumplings_TopUpOrNoTopUp *answer) {
   spy.advice_calls++;
+  if (IS_BLIND) {
+    answer->kind = dumplings_TopUpOrNoTopUp_failed;
+    answer->failed = dumplings_NoTopUp_nothing_helps;
+    return dumplings_RETURNED;
+  }
+
   heap->allocate = advice_fault.is_on ? refuse : allocate;
   heap->release = release;
   dumplings_TryStatus status = dumplings_try_advise(heap, ring, limits, samples_mg, answer);

@@ -4,6 +4,11 @@
 #include "dumplings.h"
 #include "line.h"
 
+// test/blind.sh sets this, and the controller is then always told that no top-up helps.
+#ifndef IS_BLIND
+#define IS_BLIND false
+#endif
+
 typedef struct {
   uint64_t opened;     // Bit i says that hopper i's gate opened.
   uint64_t bagged;     // Bit i says that hopper i's load fell into the bag.

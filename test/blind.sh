@@ -1,0 +1,57 @@
+#!/bin/sh
+set -eu
+# Advice takes over most misses, and so hides blind recovery and the stops. This runs the controller
+# with a spy which answers that no top-up helps, so that they're checked on every miss. It runs in
+# the package's folder, at the same time as test/hosts.sh.
+
+out=dist/blind
+stet build --lib c dumplings.stet -o $out
+
+flags="-O2 -Wall -Wextra -Werror -iquote $out -DIS_BLIND=true"
+cc $flags -Dline_open_gate=spy_open_gate -Dline_drop_dumpling=spy_drop_dumpling \
+  -Ddumplings_try_pick=spy_try_pick -Ddumplings_try_advise=spy_try_advise \
+  -c -o $out/spied_controller.o hosts/c/controller.c
+for program in controller_test report_test shift; do
+  cc $flags -o $out/$program hosts/c/$program.c $out/spied_controller.o hosts/c/spy.c \
+    hosts/c/audit.c hosts/c/line.c $out/dumplings_try.c $out/libdumplings.a -pthread
+done
+
+$out/controller_test
+
+# Runs a shift that has to exit with this status, and leaves both its outputs in printed.txt.
+expect_status() {
+  status=0
+  $out/shift $2 > $out/printed.txt 2>&1 || status=$?
+  [ "$status" -eq "$1" ] || { echo "shift $2 exited with $status, and not $1" >&2; exit 1; }
+}
+
+# test/reports/blind has what these shifts printed before there was any advice.
+expect_as_kept() {
+  expect_status "$1" "$2"
+  kept="test/reports/blind/$(echo "$2" | tr ' ' -).txt"
+  grep -vx 'Topped up 0 times on advice, and a bag followed 0 times\.' $out/printed.txt |
+    diff "$kept" -
+}
+
+expect_as_kept 0 '500 510'
+expect_as_kept 0 '1000 1020 7'
+expect_as_kept 0 '400 410'
+expect_as_kept 1 '200 204'
+expect_as_kept 1 '1000 1020'
+
+expect_as_audited() {
+  expect_status "$1" "$2"
+  $out/report_test $2 > $out/audited.txt 2> $out/audited_stop.txt ||
+    { cat $out/audited_stop.txt >&2; exit 1; }
+  cat $out/audited.txt $out/audited_stop.txt | diff - $out/printed.txt
+}
+
+# Two of these often miss, and two mostly do (up to 59 times in a row).
+for arguments in '400 410 1' '5000 5001 1' '500 500 15' '150 155 25'; do
+  expect_as_audited 0 "$arguments"
+done
+
+# Two of these mostly miss, one stops in its third hour, and one in the last cycle of its second.
+for arguments in '5000 5000 2' '250 255 3' '1000 1020 1' '250 255 2364'; do
+  expect_as_audited 1 "$arguments"
+done
