@@ -131,6 +131,8 @@ It exits with 1 if the line stops or the report can't be written, and with 2 for
 
 ## What's proved
 These hold for every call that has enough memory. Weights here are the readings that were passed in.
+
+For a pick:
 - No bag is under the label weight, or over the maximum.
 - A hopper that's out of service, or empty, is never opened.
 - No other allowed combination would have given away less.
@@ -141,8 +143,18 @@ These hold for every call that has enough memory. Weights here are the readings 
 - The excess is what the opened hoppers weigh, less the label weight.
 - The call ends, and doesn't panic.
 
-The claims are on `pick` in dumplings.stet, their terms are in rules.stet, and the lemmas are in
-proofs/. The compiler also checks that a pick uses no clock, chance or other outside state.
+For the advice:
+- It never names a hopper that's empty or out of service.
+- The score is the number of samples that would make a bag in that hopper, and is at least 1. No
+  other hopper would have made a bag for more of them.
+- On a tie it names the load that has waited longest, and then the lowest hopper number.
+- It says that no top-up helps only when none of the samples would make a bag in any hopper.
+- It refuses what a pick refuses, and then bad samples. Next it says so if a bag already fits. In
+  every other case it names a hopper, or says that no top-up helps.
+- The call ends, and doesn't panic.
+
+The claims are on `pick` and `advise` in dumplings.stet, their terms are in rules.stet, and the lemmas
+are in proofs/. The compiler also checks that neither uses a clock, chance or other outside state.
 
 The proofs stop where C begins. They don't say that the ring which was passed in is the real one, or
 that the answer is obeyed.
@@ -177,8 +189,8 @@ Everything in C is only tested, by test/hosts.sh and test/blind.sh.
   can't be written is a failure.
 
 The times above are only measured. dumplings.tests also compares the picker with a model that tries
-every combination.
+every combination, and the advice with one that asks for a pick after each possible top-up.
 
 ## What's checked at run time
 The controller checks that each call returned before it reads the answer. It doesn't check the bag
-again, and relies on the proofs for that.
+or the named hopper again, and relies on the proofs for that.

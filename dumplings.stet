@@ -4,9 +4,14 @@
 import ./hopper {
   Hopper, bag_urgency, longer_wait_is_more_urgent, max_hoppers, oldest_load_is_more_urgent,
 }
-import ./reach { Reach }
-import ./rules { bag_weight, has_oldest_load, has_waited_longer, is_allowed, may_open }
+import ./reach { Reach, is_in_some }
+import ./rules {
+  bag_weight, has_a_bag, has_oldest_load, has_waited_longer, is_allowed, may_open, may_top_up,
+  top_up_helps, top_up_score, topped_up_weight,
+}
 import ./search
+
+part proofs/dumplings
 
 // A bag may weigh from `label_mg` to `max_mg` milligrams, including both.
 pub data BagLimits { label_mg: i32, max_mg: i32 }
@@ -140,6 +145,59 @@ pub type NoTopUp =
 // several tie, it's the one that has waited longest, and then the one with the lowest number.
 export fn advise(ring: [Hopper], limits: BagLimits, samples_mg: [i32]) -> TopUp fails NoTopUp
     uses nothing {
+  spec label = limits.label_mg
+  spec most = limits.max_mg
+  spec has_good_ring = ring.size <= 40 and 0 < label <= most
+  spec has_good_samples = 1 <= samples_mg.size <= 16 and every sample in samples_mg { sample > 0 }
+  spec is_sensible = has_good_ring and has_good_samples
+
+  // It never names a hopper that's empty or out of service.
+  claim if succeeds { may_top_up(ring, result.hopper) }
+
+  // The score is the number of samples that would make a bag in that hopper, and some would.
+  claim if succeeds {
+    result.score == top_up_score(ring, result.hopper, samples_mg, label, most) and result.score > 0
+  }
+
+  // No other hopper would have made a bag for more of the samples.
+  claim if succeeds {
+    every other in 0..ring.size {
+      if may_top_up(ring, other) {
+        top_up_score(ring, other, samples_mg, label, most) <= result.score
+      }
+    }
+  }
+
+  // On a tie it's the load that has waited longest, and then the lowest hopper number.
+  claim if succeeds {
+    every other in 0..ring.size {
+      if may_top_up(ring, other)
+          and top_up_score(ring, other, samples_mg, label, most) == result.score {
+        ring[other].waited_ms < ring[result.hopper].waited_ms
+          or (ring[other].waited_ms == ring[result.hopper].waited_ms and other >= result.hopper)
+      }
+    }
+  }
+
+  // It says that no top-up helps only when none does.
+  claim if fails :nothing_helps {
+    every hopper in 0..ring.size {
+      every sample in samples_mg { not top_up_helps(ring, hopper, sample, label, most) }
+    }
+  }
+
+  // It refuses what a pick refuses, and then bad samples. Next it says if a bag already fits.
+  claim (fails :too_many_hoppers) == (ring.size > 40)
+  claim (fails :bad_limits) == (ring.size <= 40 and not 0 < label <= most)
+  claim (fails :bad_samples) == (has_good_ring and not has_good_samples)
+  claim (fails :already_fits) == (is_sensible and has_a_bag(ring, label, most))
+
+  // In every other case it answers, and gives no other reason, which would stop the line.
+  claim (succeeds or fails :nothing_helps) == (is_sensible and not has_a_bag(ring, label, most))
+
+  claim never panics
+  claim terminates
+
   if ring.size > max_hoppers { fail :too_many_hoppers }
   if not 0 < limits.label_mg <= limits.max_mg { fail :bad_limits }
   if not 1 <= samples_mg.size <= max_samples or samples_mg.any(sample => sample <= 0) {
@@ -147,7 +205,10 @@ export fn advise(ring: [Hopper], limits: BagLimits, samples_mg: [i32]) -> TopUp 
   }
 
   reach = Reach(ring, limits.max_mg)
-  if reach.hoppers_between(limits.label_mg, limits.max_mg) != 0 { fail :already_fits }
+  fitting = reach.hoppers_between(limits.label_mg, limits.max_mg)
+  prove reach.is_right_for(ring, label, most)
+  proof a_bag_has_a_hopper(ring, fitting, label, most)
+  if fitting != 0 { fail :already_fits }
 
   // Nothing fits yet, so a bag would have to hold the new dumpling. It helps in any hopper that's
   // part of a combination which is short by that much.
@@ -155,16 +216,50 @@ export fn advise(ring: [Hopper], limits: BagLimits, samples_mg: [i32]) -> TopUp 
     reach.hoppers_between(Int(limits.label_mg) - sample, Int(limits.max_mg) - sample)
   })
 
+  prove every k in 0..samples_mg.size {
+    every hopper in 0..64 {
+      has_bit(helpful[k], hopper) == top_up_helps(ring, hopper, samples_mg[k], label, most)
+    }
+  } by {
+    prove reach.is_right_for(ring, label - samples_mg[k], most - samples_mg[k])
+    helps_if_short(ring, hopper, samples_mg[k], label, most)
+  }
+
+  prove every hopper in 0..ring.size {
+    times_named(helpful, hopper) == top_up_score(ring, hopper, samples_mg, label, most)
+  } by {
+    counts_agree(ring, hopper, helpful, samples_mg, label, most)
+  }
+
+  prove every hopper in 0..ring.size {
+    if not may_top_up(ring, hopper) { top_up_score(ring, hopper, samples_mg, label, most) == 0 }
+  } by {
+    idle_hopper_scores_nothing(ring, hopper, samples_mg, label, most)
+  }
+
   best_top_up(ring, helpful) else fail :nothing_helps
 }
 
 // `helpful` has a set of hoppers for each sample. Returns none if they're all empty.
 fn best_top_up(ring: [Hopper], helpful: [u64]) -> TopUp? {
   require ring.size <= max_hoppers, helpful.size <= max_samples
+  claim if result is some(top_up) {
+    top_up.hopper < ring.size
+      and top_up.score == times_named(helpful, top_up.hopper)
+      and top_up.score > 0
+      and every other in 0..ring.size { is_no_better(ring, helpful, other, top_up.hopper) }
+  } else {
+    every other in 0..ring.size { times_named(helpful, other) == 0 }
+  }
 
   var best = 0, best_score = 0
   for index, hopper in ring {
+    invariant 0 <= best <= index and (best < ring.size or ring.size == 0)
+    invariant best_score == if index == 0 { 0 } else { times_named(helpful, best) }
+    invariant every other in 0..index { is_no_better(ring, helpful, other, best) }
+
     score = helpful.count(hoppers => (hoppers >> index) & 1 == 1)
+    prove score == times_named(helpful, index)
     if score > best_score or (score == best_score and hopper.waited_ms > ring[best].waited_ms) {
       best = index
       best_score = score

@@ -1,4 +1,5 @@
-// The terms that the claims on `pick` use. They're worded from the spec, and call none of the code.
+// The terms that the claims on `pick` and `advise` use. They're worded from the requirements, and
+// call none of the code.
 
 import ./hopper { Hopper }
 
@@ -48,4 +49,41 @@ pub spec fn is_all_fresher(ring: [Hopper], gates: u64, age: Int) -> Bool {
   every i in 0..ring.size {
     if has_bit(gates, i) { ring[i].waited_ms < age }
   }
+}
+
+pub spec fn has_a_bag(ring: [Hopper], label_mg: Int, max_mg: Int) -> Bool {
+  any gates: u64 { is_allowed(ring, gates, label_mg, max_mg) }
+}
+
+pub spec fn may_top_up(ring: [Hopper], hopper: Int) -> Bool {
+  0 <= hopper < ring.size and ring[hopper].is_in_service and ring[hopper].weight_mg > 0
+}
+
+// What lands in the bag if these gates open, after a dumpling has been added to this hopper.
+pub spec fn topped_up_weight(ring: [Hopper], gates: u64, hopper: Int, dumpling_mg: Int) -> Int {
+  bag_weight(ring, gates) + if has_bit(gates, hopper) { dumpling_mg } else { 0 }
+}
+
+// Whether any bag would fit, with this hopper or without it, once it had this dumpling.
+pub spec fn top_up_helps(
+  ring: [Hopper],
+  hopper: Int,
+  dumpling_mg: Int,
+  label_mg: Int,
+  max_mg: Int,
+) -> Bool {
+  any gates: u64 {
+    may_open(ring, gates)
+      and label_mg <= topped_up_weight(ring, gates, hopper, dumpling_mg) <= max_mg
+  }
+}
+
+pub spec fn top_up_score(
+  ring: [Hopper],
+  hopper: Int,
+  samples_mg: [i32],
+  label_mg: Int,
+  max_mg: Int,
+) -> Int {
+  samples_mg.count(sample => top_up_helps(ring, hopper, sample, label_mg, max_mg))
 }

@@ -34,7 +34,7 @@ spec fn is_pair_from(pair: Combination, lefts: [Combination], rights: [Combinati
   }
 }
 
-spec fn weight_in(ring: [Hopper], gates: u64, from: Int, to: Int) -> Int {
+pub spec fn weight_in(ring: [Hopper], gates: u64, from: Int, to: Int) -> Int {
   range_list(from, to)
     .sum(i => if has_bit(gates, i) and i < ring.size { Int(ring[i].weight_mg) } else { 0 })
 }
@@ -48,7 +48,7 @@ proof fn no_gates_weigh_nothing(ring: [Hopper]) {
   claim bag_weight(ring, 0) == 0, bag_urgency(ring, 0) == 0
 }
 
-proof fn one_gate(ring: [Hopper], index: Int) {
+pub proof fn one_gate(ring: [Hopper], index: Int) {
   require 0 <= index < ring.size <= 64
   claim every i in 0..64 { has_bit(u64(1) << index, i) == (i == index) }
   claim bag_weight(ring, u64(1) << index) == ring[index].weight_mg
@@ -155,7 +155,7 @@ proof fn merging_stays_complete(
   }
 }
 
-proof fn halves_add_up(ring: [Hopper], gates: u64, middle: Int) {
+pub proof fn halves_add_up(ring: [Hopper], gates: u64, middle: Int) {
   require 0 <= middle <= ring.size, may_open(ring, gates)
   claim bag_weight(ring, gates)
     == weight_in(ring, gates, 0, middle) + weight_in(ring, gates, middle, ring.size)
