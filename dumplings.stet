@@ -206,7 +206,6 @@ export fn advise(ring: [Hopper], limits: BagLimits, samples_mg: [i32]) -> TopUp 
 
   reach = Reach(ring, limits.max_mg)
   fitting = reach.hoppers_between(limits.label_mg, limits.max_mg)
-  prove reach.is_right_for(ring, label, most)
   proof a_bag_has_a_hopper(ring, fitting, label, most)
   if fitting != 0 { fail :already_fits }
 
@@ -222,19 +221,14 @@ export fn advise(ring: [Hopper], limits: BagLimits, samples_mg: [i32]) -> TopUp 
     }
   } by {
     prove reach.is_right_for(ring, label - samples_mg[k], most - samples_mg[k])
-    helps_if_short(ring, hopper, samples_mg[k], label, most)
   }
 
   prove every hopper in 0..ring.size {
     times_named(helpful, hopper) == top_up_score(ring, hopper, samples_mg, label, most)
-  } by {
-    counts_agree(ring, hopper, helpful, samples_mg, label, most)
   }
 
   prove every hopper in 0..ring.size {
     if not may_top_up(ring, hopper) { top_up_score(ring, hopper, samples_mg, label, most) == 0 }
-  } by {
-    idle_hopper_scores_nothing(ring, hopper, samples_mg, label, most)
   }
 
   best_top_up(ring, helpful) else fail :nothing_helps
@@ -259,7 +253,6 @@ fn best_top_up(ring: [Hopper], helpful: [u64]) -> TopUp? {
     invariant every other in 0..index { is_no_better(ring, helpful, other, best) }
 
     score = helpful.count(hoppers => (hoppers >> index) & 1 == 1)
-    prove score == times_named(helpful, index)
     if score > best_score or (score == best_score and hopper.waited_ms > ring[best].waited_ms) {
       best = index
       best_score = score

@@ -104,10 +104,11 @@ fn totals(ring: [Hopper], from: Size, to: Size, max_weight: i32) -> List<Total> 
   claim lists_all(result, ring, from, to, max_weight)
 
   var found: List<Total> = [Total {}]
-  proof nothing_is_true(ring, from)
   for index in from..to {
-    invariant is_rising(found)
+    // No hopper is named wrongly.
     invariant every one in found { is_true_to(ring, one, from, index) }
+
+    // No hopper is missed.
     invariant is_complete(found, ring, from, index, max_weight)
 
     if ring[index].is_ready() {
@@ -149,8 +150,6 @@ fn with_and_without(found: [Total], load: Total, max_weight: i32) -> List<Total>
       covers(merged, found[i].weight + load.weight, found[i].hoppers | load.hoppers)
     }
 
-    invariant is_rising(merged)
-    invariant every one in merged { comes_from(one, found, load) }
     invariant every one in merged {
       (next >= found.size or one.weight < found[next].weight)
         and (at >= found.size or one.weight < found[at].weight + load.weight)
@@ -161,12 +160,8 @@ fn with_and_without(found: [Total], load: Total, max_weight: i32) -> List<Total>
 
     while next < found.size and found[next].weight < weight {
       invariant every i in 0..next { covers(merged, found[i].weight, found[i].hoppers) }
-      invariant every i in 0..at {
-        covers(merged, found[i].weight + load.weight, found[i].hoppers | load.hoppers)
-      }
 
       invariant is_rising(merged)
-      invariant every one in merged { comes_from(one, found, load) }
 
       merged.push(found[next])
       next += 1

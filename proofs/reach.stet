@@ -112,26 +112,17 @@ spec fn comes_from(one: Total, found: [Total], load: Total) -> Bool {
   }
 }
 
-proof fn nothing_is_true(ring: [Hopper], from: Int) {
-  claim is_true_to(ring, Total {}, from, from)
-  prove makes(ring, 0, from, from, 0)
-}
-
 proof fn one_load_is_true(ring: [Hopper], load: Total, index: Int) {
   require 0 <= index < ring.size <= 64, ring[index].is_ready()
   require load.weight == ring[index].weight_mg, load.hoppers == u64(1) << index
   claim is_true_to(ring, load, index, index + 1), has_bit(load.hoppers, index)
 
   one_gate(ring, index)
-  prove makes(ring, load.hoppers, index, index + 1, load.weight)
 }
 
 proof fn stays_true(ring: [Hopper], total: Total, from: Int, to: Int) {
   require is_true_to(ring, total, from, to)
   claim is_true_to(ring, total, from, to + 1)
-  prove every gates: u64 {
-    if makes(ring, gates, from, to, total.weight) { makes(ring, gates, from, to + 1, total.weight) }
-  }
 }
 
 proof fn merged_is_true(
@@ -145,9 +136,7 @@ proof fn merged_is_true(
   require from <= index, comes_from(one, found, load), is_true_to(ring, load, index, index + 1)
   require every base in found { is_true_to(ring, base, from, index) }
   claim is_true_to(ring, one, from, index + 1)
-  prove every base in found { is_true_to(ring, base, from, index + 1) } by {
-    stays_true(ring, base, from, index)
-  }
+  prove every base in found { is_true_to(ring, base, from, index + 1) }
 
   prove every base in found {
     if is_sum(one, base, load) { is_true_to(ring, one, from, index + 1) }
@@ -266,6 +255,7 @@ proof fn halves_find_all(
       reach.finds(hopper, low, high)
     }
   } by {
+    // Each half of the combination is in its own list, and their weights add up to the whole.
     halves_add_up(ring, gates, middle)
     prove covers_part(reach.lefts, ring, gates, 0, middle)
     prove covers_part(reach.rights, ring, gates, middle, ring.size)
@@ -280,6 +270,5 @@ proof fn halves_find_all(
     }
   } by {
     totals_join(ring, left, right, 0, middle, ring.size)
-    prove can_make_with(ring, hopper, 0, ring.size, left.weight + right.weight)
   }
 }

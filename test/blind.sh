@@ -2,7 +2,7 @@
 set -eu
 # Advice takes over most misses, and so hides blind recovery and the stops. This runs the controller
 # with a spy which answers that no top-up helps, so that they're checked on every miss. It runs in
-# the package's folder, at the same time as test/hosts.sh.
+# the package's folder, and builds in its own, since test/hosts.sh may be running too.
 
 out=dist/blind
 stet build --lib c dumplings.stet -o $out
