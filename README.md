@@ -84,9 +84,11 @@ int main(void) {
     cc -O2 -iquote dist/c dist/advice.c dist/c/libdumplings.a -pthread -o dist/advice
     dist/advice
 
-It names hopper 2, with a score of 3. A hopper's score is the number of samples that would make a bag
-if added to its reading. Hoppers 2 and 3 hold 482 g together, so both score 3, and hopper 2 has waited
-longer. If the waits tie too, the lowest number is named.
+It names hopper 2, with a score of 3. A hopper's score is the number of samples that would make a
+bag if added to its reading. Hoppers 2 and 3 hold 482 g together, so both score 3, and hopper 2 has
+waited longer. If the waits tie too, the lowest number is named.
+
+It refuses what a pick refuses, and then bad samples: none, over 16, or any that isn't above zero.
 
 The advice looks only one dumpling ahead, so a range that suits the dumplings badly still misses
 often.
@@ -153,8 +155,9 @@ For the advice:
   every other case it names a hopper, or says that no top-up helps.
 - The call ends, and doesn't panic.
 
-The claims are on `pick` and `advise` in dumplings.stet, their terms are in rules.stet, and the lemmas
-are in proofs/. The compiler also checks that neither uses a clock, chance or other outside state.
+The claims are on `pick` and `advise` in dumplings.stet, their terms are in rules.stet, and the
+lemmas are in proofs/. The compiler also checks that neither uses a clock, chance or other outside
+state.
 
 The proofs stop where C begins. They don't say that the ring which was passed in is the real one, or
 that the answer is obeyed.
