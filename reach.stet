@@ -125,8 +125,6 @@ fn totals(ring: [Hopper], from: Size, to: Size, max_weight: i32) -> List<Total> 
       prove every one in found { is_true_to(ring, one, from, index + 1) } by {
         stays_true(ring, one, from, index)
       }
-
-      proof skipping_stays_complete(found, ring, from, index, max_weight)
     }
   }
 
@@ -159,8 +157,8 @@ fn with_and_without(found: [Total], load: Total, max_weight: i32) -> List<Total>
     if weight > max_weight { break }
 
     while next < found.size and found[next].weight < weight {
+      // Copying the lighter totals across loses none of them, and keeps the order.
       invariant every i in 0..next { covers(merged, found[i].weight, found[i].hoppers) }
-
       invariant is_rising(merged)
 
       merged.push(found[next])

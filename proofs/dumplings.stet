@@ -22,6 +22,4 @@ proof fn a_bag_has_a_hopper(ring: [Hopper], fitting: u64, label: Int, most: Int)
   }
 
   claim (fitting != 0) == has_a_bag(ring, label, most)
-
-  prove (fitting != 0) == any hopper in 0..64 { has_bit(fitting, hopper) }
 }

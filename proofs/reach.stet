@@ -194,18 +194,6 @@ spec fn keeps_both(merged: [Total], found: [Total], load: Total, max_weight: Int
   }
 }
 
-proof fn skipping_stays_complete(
-  found: [Total],
-  ring: [Hopper],
-  from: Int,
-  index: Int,
-  max_weight: Int,
-) {
-  require 0 <= from <= index < ring.size <= 64, not ring[index].is_ready()
-  require is_complete(found, ring, from, index, max_weight)
-  claim is_complete(found, ring, from, index + 1, max_weight)
-}
-
 proof fn merging_stays_complete(
   merged: [Total],
   found: [Total],
