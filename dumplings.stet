@@ -1,5 +1,5 @@
 // Chooses which hoppers of frozen dumplings to open, so that a bag reaches its weight with the
-// least giveaway, and which to top up when nothing fits.
+// least giveaway, even if one of them has to be emptied, and which to top up when nothing fits.
 
 import ./hopper {
   Hopper, bag_urgency, longer_wait_is_more_urgent, max_hoppers, oldest_load_is_more_urgent,
@@ -25,12 +25,15 @@ pub data Bag {
 
 // Why the gates have to stay shut.
 pub type NoBag =
-  // No combination of the hoppers in service makes an allowed weight.
+  // No combination of the hoppers in service makes an allowed weight. For `pick_emptying`, none
+  // that holds the named load does.
   | nothing_fits
   // The label weight isn't above zero, or is above the maximum.
   | bad_limits
   // There are more than `max_hoppers`.
   | too_many_hoppers
+  // The hopper to empty isn't in the ring. Only `pick_emptying` says this.
+  | no_such_hopper
 
 // Chooses the hoppers that fill a bag with the least giveaway. If several combinations tie, it
 // takes the one with the oldest load, then the second oldest, and so on.
@@ -114,6 +117,18 @@ export fn pick(ring: [Hopper], limits: BagLimits) -> Bag fails NoBag uses nothin
     oldest_load_is_more_urgent(ring, other, best.gates)
   }
 
+  Bag { gates: best.gates, excess_mg: i32(best.weight - limits.label_mg) }
+}
+
+// Chooses as `pick` does, but only among the bags that hold this hopper's load, so that the hopper
+// can be cleaned. Hoppers count from 0. If it's empty or out of service, nothing fits.
+export fn pick_emptying(ring: [Hopper], limits: BagLimits, hopper: Int) -> Bag fails NoBag
+    uses nothing {
+  if ring.size > max_hoppers { fail :too_many_hoppers }
+  if not 0 < limits.label_mg <= limits.max_mg { fail :bad_limits }
+  if not 0 <= hopper < ring.size { fail :no_such_hopper }
+
+  best = search.best_with(ring, hopper, limits.label_mg, limits.max_mg) else fail :nothing_fits
   Bag { gates: best.gates, excess_mg: i32(best.weight - limits.label_mg) }
 }
 

@@ -119,7 +119,10 @@ fn expect_as_model(ring: [Hopper], limits: BagLimits) {
     return
   }
 
-  bag = pick(ring, limits)
+  expect_best_of(allowed, pick(ring, limits), ring, limits)
+}
+
+fn expect_best_of(allowed: [u64], bag: Bag, ring: [Hopper], limits: BagLimits) {
   chosen = opened(ring, bag.gates)
   expect allowed.has(bag.gates)
   expect bag.excess_mg == total(chosen) - limits.label_mg
@@ -145,8 +148,8 @@ test "small rings agree with the model" (loads: SmallRing, label: SmallLabel, sl
   expect_as_model(ring, between(label, label + slack))
 }
 
-test "rings of real dumplings agree with the model" {
-  var rng = random.new(each(0..40))
+fn real_ring(seed: Int) -> List<Hopper> {
+  var rng = random.new(seed)
   var ring = List<Hopper>()
   for _ in 0..12 {
     ring.push(Hopper {
@@ -156,7 +159,117 @@ test "rings of real dumplings agree with the model" {
     })
   }
 
-  expect_as_model(ring, between(500_000, 515_000))
+  ring
+}
+
+test "rings of real dumplings agree with the model" {
+  expect_as_model(real_ring(each(0..40)), between(500_000, 515_000))
+}
+
+const usual_limits = between(500_000, 510_000)
+
+// Each load is given as its grams, and the seconds that it has waited.
+fn ring_in_grams(loads: [(i32, u32)]) -> List<Hopper> {
+  loads.map(((grams, seconds)) => load(1000 * grams, 1000 * seconds))
+}
+
+const four_loads = ring_in_grams([(250, 1), (250, 2), (256, 3), (120, 4)])
+
+test "the hopper to empty is opened, even where a pick would give away less" {
+  expect pick(four_loads, usual_limits) == Bag { gates: 0b0011, excess_mg: 0 }
+  expect pick_emptying(four_loads, usual_limits, 0) == Bag { gates: 0b0011, excess_mg: 0 }
+  expect pick_emptying(four_loads, usual_limits, 2) == Bag { gates: 0b0110, excess_mg: 6000 }
+  expect pick_emptying(four_loads, usual_limits, 3) fails :nothing_fits
+}
+
+test "the load to empty may be a whole bag, or be added to one" {
+  ring = ring_in_grams([(505, 1), (3, 1), (250, 1), (250, 1)])
+  expect pick_emptying(ring, usual_limits, 0) == Bag { gates: 0b0001, excess_mg: 5000 }
+  expect pick_emptying(ring, usual_limits, 1) == Bag { gates: 0b1110, excess_mg: 3000 }
+}
+
+fn empty_beside_a_bag(weight_mg: i32) -> Bag {
+  pick_emptying([load(weight_mg, 1000), load(250_000, 1000), load(250_000, 1000)], usual_limits, 0)
+}
+
+test "the load to empty goes alone if it's exactly the label or the maximum" {
+  expect empty_beside_a_bag(500_000) == Bag { gates: 0b001, excess_mg: 0 }
+  expect empty_beside_a_bag(510_000) == Bag { gates: 0b001, excess_mg: 10_000 }
+}
+
+test "nothing fits if the hopper to empty is over the maximum, or is empty" {
+  expect empty_beside_a_bag(each(510_001, 0, -200)) fails :nothing_fits
+}
+
+test "a hopper that's out of service stays shut, even if it's the one to empty" {
+  var ring = ring_of([each(250_000, 500_000), 250_000, 250_000])
+  ring[0].is_in_service = false
+  expect pick_emptying(ring, usual_limits, 0) fails :nothing_fits
+}
+
+test "the load to empty counts once" {
+  expect pick_emptying(ring_in_grams([(250, 1), (100, 1)]), usual_limits, 0) fails :nothing_fits
+}
+
+test "bags that empty a hopper go by the waits when they tie" {
+  longer = ring_in_grams([(200, 9), (300, 5), (150, 5), (150, 1)])
+  expect pick_emptying(longer, usual_limits, 0) == Bag { gates: 0b1101, excess_mg: 0 }
+  fresher = ring_in_grams([(200, 9), (300, 5), (150, 4), (150, 4)])
+  expect pick_emptying(fresher, usual_limits, 0) == Bag { gates: 0b0011, excess_mg: 0 }
+}
+
+test "the last of 40 hoppers is emptied along with the oldest loads" {
+  ring = List.filled_by(39, index => load(100_000, u32(1000 * index))) + [load(104_000, 0)]
+  expect pick_emptying(ring, usual_limits, 39) == Bag { gates: 0b11111 << 35, excess_mg: 4000 }
+}
+
+test "a hopper to empty that isn't in the ring is refused" {
+  hopper = each(4, 64, 256, -1, Int.max_value(), Int.min_value())
+  expect pick_emptying(four_loads, usual_limits, hopper) fails :no_such_hopper
+  expect pick_emptying([], usual_limits, 0) fails :no_such_hopper
+}
+
+test "what a pick refuses comes before a hopper that isn't in the ring" {
+  expect pick_emptying(four_loads, between(each(0, -1, 510_001), 510_000), 4) fails :bad_limits
+  crowded = List.filled(41, load(250_000, 1000))
+  expect pick_emptying(crowded, between(each(0, 500_000), 510_000), 41) fails :too_many_hoppers
+}
+
+test "the largest readings don't overflow when a hopper is emptied" {
+  most = i32.max_value()
+  ring = ring_of([most - 1, i32.min_value(), 1, most])
+  expect pick_emptying(ring, between(most, most), 0) == Bag { gates: 0b0101, excess_mg: 0 }
+  expect pick_emptying(ring, between(most, most), 1) fails :nothing_fits
+  expect pick_emptying(ring, between(1, most), 3) == Bag { gates: 0b1000, excess_mg: most - 1 }
+}
+
+// Empties each hopper in turn. The model keeps just the allowed combinations that open it.
+fn expect_emptying_as_model(ring: [Hopper], limits: BagLimits) {
+  allowed = allowed_gates(ring, limits)
+  for hopper in 0..ring.size {
+    with_load = allowed.filter(gates => (gates >> hopper) & 1 == 1)
+    if with_load.is_empty() {
+      expect pick_emptying(ring, limits, hopper) fails :nothing_fits
+    } else {
+      expect_best_of(with_load, pick_emptying(ring, limits, hopper), ring, limits)
+    }
+  }
+}
+
+test "emptying agrees with the model in small rings" (
+  loads: SmallRing,
+  label: SmallLabel,
+  slack: SmallSlack,
+) {
+  ring = loads.map(((weight_mg, waited_ms, is_in_service)) => {
+    Hopper { weight_mg, waited_ms, is_in_service }
+  })
+
+  expect_emptying_as_model(ring, between(label, label + slack))
+}
+
+test "emptying agrees with the model in rings of real dumplings" {
+  expect_emptying_as_model(real_ring(each(0..40)), between(500_000, 515_000))
 }
 
 const usual_samples: List<i32> = [20, 22, 24]

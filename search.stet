@@ -21,9 +21,9 @@ fn Combination.beats(self, other: Combination) -> Bool {
 }
 
 // Returns the lightest combination of ready hoppers whose weight is in min_weight..=max_weight,
-// and the most urgent of those that tie.
+// and the most urgent of those that tie. If min_weight isn't above zero, that's the empty one.
 pub fn best_between(ring: [Hopper], min_weight: i32, max_weight: i32) -> Combination? {
-  require ring.size <= max_hoppers, 0 < min_weight <= max_weight
+  require ring.size <= max_hoppers, max_weight >= 0
   claim if result is some(best) {
     may_open(ring, best.gates)
       and best.weight == bag_weight(ring, best.gates)
@@ -50,6 +50,30 @@ pub fn best_between(ring: [Hopper], min_weight: i32, max_weight: i32) -> Combina
   }
 
   best
+}
+
+// The same, among the combinations that open this hopper. Its load adds as much weight and urgency
+// to each of them, so the best is that load and the best of the rest.
+pub fn best_with(ring: [Hopper], hopper: Size, min_weight: i32, max_weight: i32) -> Combination? {
+  require hopper < ring.size <= max_hoppers, min_weight > 0
+
+  weight = ring[hopper].weight_mg
+  if not ring[hopper].is_ready() or weight > max_weight { return none }
+
+  var others = copy ring
+  others[hopper].is_in_service = false
+  rest = try best_between(others, min_weight - weight, max_weight - weight)
+  rest.plus(only_load(ring, hopper))
+}
+
+fn only_load(ring: [Hopper], index: Size) -> Combination {
+  require index < ring.size <= max_hoppers
+
+  Combination {
+    gates: u64(1) << index,
+    weight: ring[index].weight_mg,
+    urgency: urgency(ring, ring[index].waited_ms),
+  }
 }
 
 // Pairs each left with the lightest right that brings it up to `min_weight`. A heavier left needs
@@ -108,12 +132,7 @@ fn combinations(ring: [Hopper], from: Size, to: Size, max_weight: i32) -> List<C
     invariant is_complete(found, ring, from, index, max_weight)
 
     if ring[index].is_ready() {
-      load = Combination {
-        gates: u64(1) << index,
-        weight: ring[index].weight_mg,
-        urgency: urgency(ring, ring[index].waited_ms),
-      }
-
+      load = only_load(ring, index)
       proof one_gate(ring, index)
       merged = with_and_without(found, load, max_weight)
       proof merging_stays_complete(merged, found, load, ring, from, index, max_weight)
