@@ -3,6 +3,7 @@
 A library for a packing line's C controller. It chooses which hoppers of frozen dumplings to open, so
 that each bag reaches its weight with the least giveaway. It lists the weights that each half of the
 ring can make, and then meets in the middle. When nothing fits, it can say which hopper to top up.
+It can also pack a hopper's load before that hopper is cleaned.
 
 ## Calling it
 Build the header and the archive:
@@ -97,6 +98,52 @@ The worst case takes about 0.03 s for 32 hoppers, and about 0.6 s for 40. For 40
 50 MB, though with malloc's leftovers a process can reach 60. If memory runs out, `dumplings_advise`
 aborts the process, while `dumplings_try_advise` returns a status.
 
+## Before a hopper is cleaned
+`dumplings_pick_emptying` picks a bag that holds a named hopper's load, so that the load needn't be
+thrown away. It takes the same ring and limits, and the hopper's number, counting from 0.
+Save this as dist/emptying.c:
+
+```c
+#include <stdio.h>
+#include "dumplings.h"
+
+int main(void) {
+  dumplings_Hopper ring[] = {
+    {.weight_mg = 250000, .waited_ms = 1000, .is_in_service = true},
+    {.weight_mg = 250000, .waited_ms = 2000, .is_in_service = true},
+    {.weight_mg = 256000, .waited_ms = 3000, .is_in_service = true},
+    {.weight_mg = 120000, .waited_ms = 4000, .is_in_service = true},
+  };
+  dumplings_BagLimits limits = {.label_mg = 500000, .max_mg = 510000};
+
+  dumplings_BagOrNoBag answer =
+    dumplings_pick_emptying((dumplings_HopperSlice){ring, 4}, &limits, 2);
+  if (answer.kind != dumplings_BagOrNoBag_ok) {
+    puts(answer.failed == dumplings_NoBag_nothing_fits ? "Nothing fits" : "Bad request");
+    return 1;
+  }
+  for (int i = 0; i < 4; i++) {
+    if (answer.ok.gates >> i & 1) printf("Open hopper %d\n", i);
+  }
+  printf("Expect %d mg over\n", (int)answer.ok.excess_mg);
+}
+```
+
+    cc -O2 -iquote dist/c dist/emptying.c dist/c/libdumplings.a -pthread -o dist/emptying
+    dist/emptying
+
+It opens hoppers 1 and 2, and expects 6000 mg over, though a pick would open 0 and 1 and give nothing
+away. Hopper 1 goes because it has waited longer than hopper 0. The named load may also make a bag
+by itself.
+
+If no bag with that load is within the limits, or the hopper is empty, nothing fits. The same goes
+for a hopper that's out of service, which is never opened, so ask for the bag before you take it out
+of service.
+
+It refuses what a pick refuses, and then a number that isn't in the ring, with
+`dumplings_NoBag_no_such_hopper`. Its worst case takes about the time and memory of a pick's. If
+memory runs out it aborts the process, while `dumplings_try_pick_emptying` returns a status.
+
 ## The demo
 hosts/c has a controller for a simulated ring of 14 hoppers, with made-up dumplings of about 22 g and
 the occasional jam. It runs an eight-hour shift, and reports how much food that gave away.
@@ -165,7 +212,8 @@ that the answer is obeyed.
 ## What's only tested
 Everything in C is only tested, by test/hosts.sh and test/blind.sh.
 - **The library, from C:** passing values in and out, the examples above, the memory that the
-  largest search and the hardest advice ask for, and that advice for 32 hoppers takes under a second.
+  largest search asks for, with and without a hopper to empty, the same for the hardest advice, and
+  that advice for 32 hoppers takes under a second.
 - **The controller.** hosts/c/audit.c follows every cycle of 34 whole shifts, 5,000 odd rings and
   600 longer runs with many misses. Four of the shifts keep stopping, and are started again. It sees
   each gate open, times the loads, tries every combination and keeps its own books. It checks that:
@@ -191,8 +239,8 @@ Everything in C is only tested, by test/hosts.sh and test/blind.sh.
   for misses and one that runs out of memory. The lines shown above are compared too. A report that
   can't be written is a failure.
 
-The times above are only measured. dumplings.tests also compares the picker with a model that tries
-every combination, and the advice with one that asks for a pick after each possible top-up.
+The times above are only measured. dumplings.tests also compares both kinds of pick with a model that
+tries every combination, and the advice with one that asks for a pick after each possible top-up.
 
 ## What's checked at run time
 The controller checks that each call returned before it reads the answer. It doesn't check the bag

@@ -36,6 +36,8 @@ run_example example
 printf 'Open hopper 0\nOpen hopper 3\nExpect 1000 mg over\n' | diff - dist/printed.txt
 run_example advice
 echo 'Top up hopper 2, for a bag with 3 of 3 samples' | diff - dist/printed.txt
+run_example emptying
+printf 'Open hopper 1\nOpen hopper 2\nExpect 6000 mg over\n' | diff - dist/printed.txt
 
 # The tests' copy of the controller reaches the line and the library through hosts/c/spy.c.
 cc $flags -Dline_open_gate=spy_open_gate -Dline_drop_dumpling=spy_drop_dumpling \

@@ -11,6 +11,12 @@ static dumplings_BagOrNoBag pick(const dumplings_Hopper *ring, size_t size, int3
   return dumplings_pick((dumplings_HopperSlice){ring, size}, &limits);
 }
 
+static dumplings_BagOrNoBag pick_emptying(const dumplings_Hopper *ring, size_t size,
+                                          int32_t label_mg, int64_t hopper) {
+  dumplings_BagLimits limits = {.label_mg = label_mg, .max_mg = 510000};
+  return dumplings_pick_emptying((dumplings_HopperSlice){ring, size}, &limits, hopper);
+}
+
 static bool is_bag(dumplings_BagOrNoBag answer, uint64_t gates, int32_t excess_mg) {
   return answer.kind == dumplings_BagOrNoBag_ok && answer.ok.gates == gates &&
          answer.ok.excess_mg == excess_mg;
@@ -42,6 +48,25 @@ static void test_each_kind_of_answer(void) {
                     dumplings_NoBag_too_many_hoppers));
 }
 
+static void test_each_kind_of_answer_when_emptying(void) {
+  dumplings_Hopper ring[dumplings_max_hoppers + 1] = {load(250000, 1000), load(250000, 2000),
+                                                      load(256000, 3000), load(120000, 4000)};
+  EXPECT(is_bag(pick_emptying(ring, 4, 500000, 2), 1 << 1 | 1 << 2, 6000));
+  EXPECT(ring[2].is_in_service);  // The search leaves the hopper out of its own copy, not ours.
+  EXPECT(is_refusal(pick_emptying(ring, 4, 500000, 3), dumplings_NoBag_nothing_fits));
+  ring[2].is_in_service = false;
+  EXPECT(is_refusal(pick_emptying(ring, 4, 500000, 2), dumplings_NoBag_nothing_fits));
+
+  // None of these may be cut down to a number that's in the ring.
+  const int64_t strays[] = {4, 64, 256, INT64_C(1) << 32, -1, INT64_MIN};
+  for (size_t i = 0; i < sizeof strays / sizeof *strays; i++) {
+    EXPECT(is_refusal(pick_emptying(ring, 4, 500000, strays[i]), dumplings_NoBag_no_such_hopper));
+  }
+  EXPECT(is_refusal(pick_emptying(NULL, 0, 500000, 0), dumplings_NoBag_no_such_hopper));
+  EXPECT(is_refusal(pick_emptying(ring, 4, 0, 4), dumplings_NoBag_bad_limits));
+  EXPECT(is_refusal(pick_emptying(ring, 41, 500000, 41), dumplings_NoBag_too_many_hoppers));
+}
+
 // The weights are spread so widely that an exact bag is rare.
 static void test_against_every_combination(void) {
   enum { SIZE = 19, LABEL_MG = 50000000 };
@@ -62,12 +87,17 @@ static void test_against_every_combination(void) {
 }
 
 // The search has the most to do when every combination in each half has its own weight, and none
-// is over the maximum. Half of this ring's hoppers make an exact bag.
-static void test_the_largest_search(void) {
-  dumplings_Hopper ring[dumplings_max_hoppers];
+// is over the maximum.
+static void fill_the_hardest_ring(dumplings_Hopper ring[dumplings_max_hoppers]) {
   for (int i = 0; i < dumplings_max_hoppers; i++) {
     ring[i] = load((1 + rand() % 80) << 20 | 1 << i % 20, (uint32_t)i);
   }
+}
+
+// Half of the ring's hoppers make an exact bag.
+static void test_the_largest_search(void) {
+  dumplings_Hopper ring[dumplings_max_hoppers];
+  fill_the_hardest_ring(ring);
   dumplings_HopperSlice all = {ring, dumplings_max_hoppers};
   dumplings_BagLimits limits = {(int32_t)weight_of(ring, 0x5555555555), INT32_MAX};
   dumplings_BagOrNoBag answer;
@@ -86,8 +116,35 @@ static void test_the_largest_search(void) {
   dumplings_free_heap(&small);
 }
 
+// Every other hopper, with the named one among them, makes an exact bag. It has to be found within
+// the memory that a pick is given.
+static void test_the_largest_search_when_emptying(int hopper) {
+  dumplings_Hopper ring[dumplings_max_hoppers];
+  fill_the_hardest_ring(ring);
+  dumplings_HopperSlice all = {ring, dumplings_max_hoppers};
+  dumplings_BagLimits limits = {(int32_t)weight_of(ring, 0x5555555555 << hopper % 2), INT32_MAX};
+  dumplings_BagOrNoBag answer;
+
+  dumplings_Heap heap = {.limit = 80 << 20};
+  clock_t start = clock();
+  EXPECT(dumplings_try_pick_emptying(&heap, all, &limits, hopper, &answer) == dumplings_RETURNED);
+  printf("The largest search that empties hopper %d took %.0f ms.\n", hopper,
+         1000.0 * (clock() - start) / CLOCKS_PER_SEC);
+  EXPECT(answer.kind == dumplings_BagOrNoBag_ok && answer.ok.excess_mg == 0);
+  EXPECT(weight_of(ring, answer.ok.gates) == limits.label_mg && answer.ok.gates >> hopper & 1);
+  dumplings_free_heap(&heap);
+
+  dumplings_Heap small = {.limit = 1 << 20};
+  EXPECT(dumplings_try_pick_emptying(&small, all, &limits, hopper, &answer) ==
+         dumplings_OUT_OF_MEMORY);
+  dumplings_free_heap(&small);
+}
+
 int main(void) {
   test_each_kind_of_answer();
+  test_each_kind_of_answer_when_emptying();
   test_against_every_combination();
   test_the_largest_search();
+  test_the_largest_search_when_emptying(0);
+  test_the_largest_search_when_emptying(dumplings_max_hoppers - 1);
 }
