@@ -192,6 +192,16 @@ For a pick:
 - The excess is what the opened hoppers weigh, less the label weight.
 - The call ends, and doesn't panic.
 
+For a pick that empties a hopper:
+- The bag holds the named hopper's load, and is within the limits.
+- A hopper that's out of service, or empty, is never opened, even if it's the named one.
+- No other allowed combination with that load would have given away less, and none of the same
+  weight has waited longer.
+- The excess is what the opened hoppers weigh, each counted once, less the label weight.
+- It refuses what a pick refuses, and then a number that isn't in the ring. In every other case it
+  picks a bag if one with that load fits, and otherwise says that nothing does.
+- The call ends, and doesn't panic.
+
 For the advice:
 - It never names a hopper that's empty or out of service.
 - The score is the number of samples that would make a bag in that hopper, and is at least 1. No
@@ -202,9 +212,9 @@ For the advice:
   every other case it names a hopper, or says that no top-up helps.
 - The call ends, and doesn't panic.
 
-The claims are on `pick` and `advise` in dumplings.stet, their terms are in rules.stet, and the
-lemmas are in proofs/. The compiler also checks that neither uses a clock, chance or other outside
-state.
+The claims are on `pick`, `pick_emptying` and `advise` in dumplings.stet, their terms are in
+rules.stet, and the lemmas are in proofs/. The compiler also checks that none of them uses a clock,
+chance or other outside state.
 
 The proofs stop where C begins. They don't say that the ring which was passed in is the real one, or
 that the answer is obeyed.

@@ -6,8 +6,8 @@ import ./hopper {
 }
 import ./reach { Reach, is_in_some }
 import ./rules {
-  bag_weight, has_a_bag, has_oldest_load, has_waited_longer, is_allowed, may_open, may_top_up,
-  top_up_helps, top_up_score, topped_up_weight,
+  bag_weight, has_a_bag, has_a_bag_with, has_oldest_load, has_waited_longer, is_allowed, may_open,
+  may_top_up, top_up_helps, top_up_score, topped_up_weight,
 }
 import ./search
 
@@ -124,11 +124,67 @@ export fn pick(ring: [Hopper], limits: BagLimits) -> Bag fails NoBag uses nothin
 // can be cleaned. Hoppers count from 0. If it's empty or out of service, nothing fits.
 export fn pick_emptying(ring: [Hopper], limits: BagLimits, hopper: Int) -> Bag fails NoBag
     uses nothing {
+  spec label = limits.label_mg
+  spec most = limits.max_mg
+  spec has_good_ring = ring.size <= 40 and 0 < label <= most
+  spec is_sensible = has_good_ring and 0 <= hopper < ring.size
+
+  // The bag holds the named hopper's load, and is within the limits.
+  claim if succeeds {
+    0 <= hopper < ring.size
+      and has_bit(result.gates, hopper)
+      and label <= bag_weight(ring, result.gates) <= most
+  }
+
+  // A hopper that's out of service, or empty, is never opened, even if it's the named one.
+  claim if succeeds { may_open(ring, result.gates) }
+
+  // No other bag with that load would have given away less.
+  claim if succeeds {
+    every other: u64 {
+      if is_allowed(ring, other, label, most) and has_bit(other, hopper) {
+        bag_weight(ring, result.gates) <= bag_weight(ring, other)
+      }
+    }
+  }
+
+  // When two such bags tie, the dumplings that have waited longest go first.
+  claim if succeeds {
+    every other: u64 {
+      if may_open(ring, other)
+          and has_bit(other, hopper)
+          and bag_weight(ring, other) == bag_weight(ring, result.gates) {
+        not has_waited_longer(ring, other, result.gates)
+      }
+    }
+  }
+
+  // The excess is what the opened hoppers weigh, less the label weight.
+  claim if succeeds { result.excess_mg == bag_weight(ring, result.gates) - label }
+
+  // It refuses what a pick refuses, and then a number that isn't in the ring.
+  claim (fails :too_many_hoppers) == (ring.size > 40)
+  claim (fails :bad_limits) == (ring.size <= 40 and not 0 < label <= most)
+  claim (fails :no_such_hopper) == (has_good_ring and not 0 <= hopper < ring.size)
+
+  // In every other case it picks a bag if one with that load fits, and otherwise says so.
+  claim succeeds == (is_sensible and has_a_bag_with(ring, hopper, label, most))
+  claim (fails :nothing_fits) == (is_sensible and not has_a_bag_with(ring, hopper, label, most))
+
+  claim never panics
+  claim terminates
+
   if ring.size > max_hoppers { fail :too_many_hoppers }
   if not 0 < limits.label_mg <= limits.max_mg { fail :bad_limits }
   if not 0 <= hopper < ring.size { fail :no_such_hopper }
 
   best = search.best_with(ring, hopper, limits.label_mg, limits.max_mg) else fail :nothing_fits
+  prove every other: u64 {
+    if has_waited_longer(ring, other, best.gates) { bag_urgency(ring, other) > best.urgency }
+  } by {
+    longer_wait_is_more_urgent(ring, other, best.gates)
+  }
+
   Bag { gates: best.gates, excess_mg: i32(best.weight - limits.label_mg) }
 }
 

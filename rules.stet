@@ -1,5 +1,5 @@
-// The terms that the claims on `pick` and `advise` use. They're worded from the requirements, and
-// call none of the code.
+// The terms that the claims on `pick`, `pick_emptying` and `advise` use. They're worded from the
+// requirements, and call none of the code.
 
 import ./hopper { Hopper }
 
@@ -53,6 +53,12 @@ pub spec fn is_all_fresher(ring: [Hopper], gates: u64, age: Int) -> Bool {
 
 pub spec fn has_a_bag(ring: [Hopper], label_mg: Int, max_mg: Int) -> Bool {
   any gates: u64 { is_allowed(ring, gates, label_mg, max_mg) }
+}
+
+pub spec fn has_a_bag_with(ring: [Hopper], hopper: Int, label_mg: Int, max_mg: Int) -> Bool {
+  any gates: u64 {
+    is_allowed(ring, gates, label_mg, max_mg) and has_bit(gates, hopper)
+  }
 }
 
 pub spec fn may_top_up(ring: [Hopper], hopper: Int) -> Bool {

@@ -56,14 +56,43 @@ pub fn best_between(ring: [Hopper], min_weight: i32, max_weight: i32) -> Combina
 // to each of them, so the best is that load and the best of the rest.
 pub fn best_with(ring: [Hopper], hopper: Size, min_weight: i32, max_weight: i32) -> Combination? {
   require hopper < ring.size <= max_hoppers, min_weight > 0
+  claim if result is some(best) {
+    may_open(ring, best.gates)
+      and has_bit(best.gates, hopper)
+      and best.weight == bag_weight(ring, best.gates)
+      and best.urgency == bag_urgency(ring, best.gates)
+      and min_weight <= best.weight <= max_weight
+  }
+
+  claim every gates: u64 {
+    if is_allowed(ring, gates, min_weight, max_weight) and has_bit(gates, hopper) {
+      is_no_worse(result, bag_weight(ring, gates), bag_urgency(ring, gates))
+    }
+  }
 
   weight = ring[hopper].weight_mg
   if not ring[hopper].is_ready() or weight > max_weight { return none }
 
   var others = copy ring
   others[hopper].is_in_service = false
-  rest = try best_between(others, min_weight - weight, max_weight - weight)
-  rest.plus(only_load(ring, hopper))
+  rest = best_between(others, min_weight - weight, max_weight - weight)
+  prove every gates: u64 {
+    if is_allowed(ring, gates, min_weight, max_weight) and has_bit(gates, hopper) {
+      is_no_worse(
+        rest,
+        bag_weight(ring, gates) - weight,
+        bag_urgency(ring, gates) - score(ring, ring[hopper].waited_ms),
+      )
+    }
+  } by {
+    load_adds_up(ring, others, hopper, gates, gates & ~(u64(1) << hopper))
+    prove is_allowed(others, gates & ~(u64(1) << hopper), min_weight - weight, max_weight - weight)
+  }
+
+  best_rest = try rest
+  best = best_rest.plus(only_load(ring, hopper))
+  proof load_adds_up(ring, others, hopper, best.gates, best_rest.gates)
+  best
 }
 
 fn only_load(ring: [Hopper], index: Size) -> Combination {

@@ -165,6 +165,26 @@ pub proof fn halves_add_up(ring: [Hopper], gates: u64, middle: Int) {
   prove bag_weight(ring, gates) == weight_in(ring, gates, 0, ring.size)
 }
 
+// `others` is the ring with this hopper out of service, and `gates` is `rest` with its gate added.
+proof fn load_adds_up(ring: [Hopper], others: [Hopper], hopper: Int, gates: u64, rest: u64) {
+  require 0 <= hopper < ring.size <= 64, ring[hopper].is_ready(), others.size == ring.size
+  require every i in 0..ring.size {
+    others[i] == if i == hopper { Hopper { ..ring[i], is_in_service: false } } else { ring[i] }
+  }
+
+  require not has_bit(rest, hopper)
+  require every i in 0..64 { has_bit(gates, i) == (has_bit(rest, i) or i == hopper) }
+  claim may_open(ring, gates) == may_open(others, rest)
+  claim bag_weight(ring, gates) == bag_weight(others, rest) + ring[hopper].weight_mg
+  claim bag_urgency(ring, gates) == bag_urgency(others, rest) + score(ring, ring[hopper].waited_ms)
+
+  prove every age: u32 { score(others, age) == score(ring, age) }
+
+  one_gate(ring, hopper)
+  prove bag_weight(others, rest) == bag_weight(ring, rest)
+  prove bag_urgency(others, rest) == bag_urgency(ring, rest)
+}
+
 // There's a best, and it's no worse than a combination with these totals.
 spec fn is_no_worse(best: Combination?, weight: Int, least_urgency: Int) -> Bool {
   best is some(one)
