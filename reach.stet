@@ -157,8 +157,10 @@ fn with_and_without(found: [Total], load: Total, max_weight: i32) -> List<Total>
     if weight > max_weight { break }
 
     while next < found.size and found[next].weight < weight {
-      // Copying the lighter totals across loses none of them, and keeps the order.
+      // Copying the lighter totals across loses none of them.
       invariant every i in 0..next { covers(merged, found[i].weight, found[i].hoppers) }
+
+      // It keeps the order too.
       invariant is_rising(merged)
 
       merged.push(found[next])

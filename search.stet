@@ -155,7 +155,6 @@ fn combinations(ring: [Hopper], from: Size, to: Size, max_weight: i32) -> List<C
   claim is_complete(result, ring, from, to, max_weight)
 
   var found: List<Combination> = [Combination {}]
-  proof no_gates_weigh_nothing(ring)
   for index in from..to {
     invariant every one in found { is_true_to(ring, one, from, index) }
     invariant is_complete(found, ring, from, index, max_weight)
@@ -166,8 +165,6 @@ fn combinations(ring: [Hopper], from: Size, to: Size, max_weight: i32) -> List<C
       merged = with_and_without(found, load, max_weight)
       proof merging_stays_complete(merged, found, load, ring, from, index, max_weight)
       found = merged
-    } else {
-      proof skipping_stays_complete(found, ring, from, index, max_weight)
     }
   }
 
@@ -199,10 +196,13 @@ fn with_and_without(found: [Combination], load: Combination, max_weight: i32) ->
 
     while next < found.size and found[next].weight < heavier.weight {
       invariant every i in 0..next { covers(merged, found[i].weight, found[i].urgency) }
+
+      // Copying the lighter combinations across loses none of those that have the load.
       invariant every i in 0..at {
         covers(merged, found[i].weight + load.weight, found[i].urgency + load.urgency)
       }
 
+      // It keeps the order too.
       invariant is_rising(merged)
 
       merged.push(found[next])

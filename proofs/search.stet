@@ -44,10 +44,6 @@ spec fn urgency_in(ring: [Hopper], gates: u64, from: Int, to: Int) -> Int {
     .sum(i => if has_bit(gates, i) and i < ring.size { score(ring, ring[i].waited_ms) } else { 0 })
 }
 
-proof fn no_gates_weigh_nothing(ring: [Hopper]) {
-  claim bag_weight(ring, 0) == 0, bag_urgency(ring, 0) == 0
-}
-
 pub proof fn one_gate(ring: [Hopper], index: Int) {
   require 0 <= index < ring.size <= 64
   claim every i in 0..64 { has_bit(u64(1) << index, i) == (i == index) }
@@ -118,18 +114,6 @@ spec fn keeps_both(
   }
 }
 
-proof fn skipping_stays_complete(
-  found: [Combination],
-  ring: [Hopper],
-  from: Int,
-  index: Int,
-  max_weight: Int,
-) {
-  require 0 <= from <= index < ring.size, not ring[index].is_ready()
-  require is_complete(found, ring, from, index, max_weight)
-  claim is_complete(found, ring, from, index + 1, max_weight)
-}
-
 proof fn merging_stays_complete(
   merged: [Combination],
   found: [Combination],
@@ -181,7 +165,6 @@ proof fn load_adds_up(ring: [Hopper], others: [Hopper], hopper: Int, gates: u64,
   prove every age: u32 { score(others, age) == score(ring, age) }
 
   one_gate(ring, hopper)
-  prove bag_weight(others, rest) == bag_weight(ring, rest)
   prove bag_urgency(others, rest) == bag_urgency(ring, rest)
 }
 
