@@ -220,7 +220,7 @@ The proofs stop where C begins. They don't say that the ring which was passed in
 that the answer is obeyed.
 
 ## What's only tested
-Everything in C is only tested, by test/hosts.sh and test/blind.sh.
+Everything in C is only tested, by test/hosts.sh, test/controller.sh and test/blind.sh.
 - **The library, from C:** passing values in and out, the examples above, the memory that the
   largest search asks for, with and without a hopper to empty, the same for the hardest advice, and
   that advice for 32 hoppers takes under a second.

@@ -45,9 +45,6 @@ cc $flags -Dline_open_gate=spy_open_gate -Dline_drop_dumpling=spy_drop_dumpling 
   -c -o dist/spied_controller.o hosts/c/controller.c
 audited_line='dist/spied_controller.o hosts/c/spy.c hosts/c/audit.c hosts/c/line.c'
 
-compile -o dist/controller_test hosts/c/controller_test.c $audited_line
-dist/controller_test
-
 compile -o dist/shift hosts/c/shift.c hosts/c/controller.c hosts/c/line.c
 dist/shift > dist/report.txt
 grep -q '^Gave away .* g a bag' dist/report.txt
