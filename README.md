@@ -179,45 +179,49 @@ error. For `dist/shift 10 12`, that's:
 It exits with 1 if the line stops or the report can't be written, and with 2 for bad arguments.
 
 ## What's proved
-These hold for every call that has enough memory. Weights here are the readings that were passed in.
+Weights here are the readings that were passed in. A hopper is *usable* if it's in service and reads
+above zero. A bag *fits* if it comes from usable hoppers, and weighs from the label weight to the
+maximum.
 
 For a pick:
 - No bag is under the label weight, or over the maximum.
 - A hopper that's out of service, or empty, is never opened.
-- No other allowed combination would have given away less.
-- No allowed combination of the same weight has waited longer, going by the oldest load, then the
-  second oldest, and so on.
-- If something fits, it picks a bag, and if nothing does, it says so. The only requests that it
-  refuses have over 40 hoppers, or a label weight that isn't above zero or is over the maximum.
+- No other bag that fits would have given away less.
+- Of the bags that tie on weight, it picks the one that has waited longest, going by the oldest load,
+  then the second oldest, and so on.
 - The excess is what the opened hoppers weigh, less the label weight.
-- The call ends, and doesn't panic.
+- It refuses a ring of over 40 hoppers, and then a label weight that isn't above zero or is over the
+  maximum. In every other case it picks a bag if one fits, and otherwise says that nothing does.
 
 For a pick that empties a hopper:
 - The bag holds the named hopper's load, and is within the limits.
 - A hopper that's out of service, or empty, is never opened, even if it's the named one.
-- No other allowed combination with that load would have given away less, and none of the same
-  weight has waited longer.
+- No other bag that fits and holds that load would have given away less. Ties go as in a pick.
 - The excess is what the opened hoppers weigh, each counted once, less the label weight.
 - It refuses what a pick refuses, and then a number that isn't in the ring. In every other case it
   picks a bag if one with that load fits, and otherwise says that nothing does.
-- The call ends, and doesn't panic.
 
 For the advice:
 - It never names a hopper that's empty or out of service.
-- The score is the number of samples that would make a bag in that hopper, and is at least 1. No
-  other hopper would have made a bag for more of them.
+- The score is the number of samples that would make a bag fit, if that one sample were added to the
+  named hopper. It's at least 1, and no other usable hopper would score more.
 - On a tie it names the load that has waited longest, and then the lowest hopper number.
-- It says that no top-up helps only when none of the samples would make a bag in any hopper.
+- It says that no top-up helps only when no sample would make a bag fit in any usable hopper. Empty
+  hoppers aren't tried, even if one dumpling alone would make a bag.
 - It refuses what a pick refuses, and then bad samples. Next it says so if a bag already fits. In
   every other case it names a hopper, or says that no top-up helps.
-- The call ends, and doesn't panic.
+
+All three calls end without a panic, and use no clock, chance or other outside state.
+
+The proofs don't cover:
+- **Freshness.** Waits only settle ties, so the library will pack a load of any age. The controller
+  has to reject thawed loads before it asks, as the demo's does.
+- **The real line.** The readings are trusted, so a scale that reads high can make a light bag.
+  Passing in the right ring, and obeying the answer, are up to the controller.
+- **Time and memory.** The rules above hold for every call that has enough memory.
 
 The claims are on `pick`, `pick_emptying` and `advise` in dumplings.stet, their terms are in
-rules.stet, and the lemmas are in proofs/. The compiler also checks that none of them uses a clock,
-chance or other outside state.
-
-The proofs stop where C begins. They don't say that the ring which was passed in is the real one, or
-that the answer is obeyed.
+rules.stet, and the lemmas are in proofs/.
 
 ## What's only tested
 Everything in C is only tested, by test/hosts.sh, test/controller.sh and test/blind.sh.
