@@ -34,6 +34,9 @@ pub type NoBag =
   | too_many_hoppers
   // The hopper to empty isn't in the ring. Only `pick_emptying` says this.
   | no_such_hopper
+  // The hopper to empty is out of service, whether it's loaded or not. Only `pick_emptying` says
+  // this.
+  | out_of_service
 
 // Chooses the hoppers that fill a bag with the least giveaway. If several combinations tie, it
 // takes the one with the oldest load, then the second oldest, and so on.

@@ -201,10 +201,28 @@ test "nothing fits if the hopper to empty is over the maximum, or is empty" {
   expect empty_beside_a_bag(each(510_001, 0, -200)) fails :nothing_fits
 }
 
-test "a hopper that's out of service stays shut, even if it's the one to empty" {
-  var ring = ring_of([each(250_000, 500_000), 250_000, 250_000])
-  ring[0].is_in_service = false
-  expect pick_emptying(ring, usual_limits, 0) fails :nothing_fits
+fn jammed(weight_mg: i32) -> Hopper { Hopper { ..load(weight_mg), is_in_service: false } }
+
+test "a hopper that's out of service stays shut, and a request to empty it says why" {
+  ring = [jammed(each(250_000, 500_000, 510_001, 0, -200)), load(250_000), load(250_000)]
+  expect pick_emptying(ring, usual_limits, 0) fails :out_of_service
+}
+
+test "a hopper that's out of service doesn't stop another from being emptied" {
+  ring = [jammed(250_000), load(250_000), load(250_000)]
+  expect pick_emptying(ring, usual_limits, 1) == Bag { gates: 0b110, excess_mg: 0 }
+  expect pick_emptying(ring[..2], usual_limits, 1) fails :nothing_fits
+}
+
+test "every other refusal comes before a hopper that's out of service" {
+  ring = [jammed(250_000), load(250_000), load(250_000)]
+  expect pick_emptying(ring, usual_limits, 3) fails :no_such_hopper
+  expect pick_emptying(ring, between(0, 510_000), 0) fails :bad_limits
+  expect pick_emptying(List.filled(41, jammed(250_000)), usual_limits, 0) fails :too_many_hoppers
+}
+
+test "a plain pick says that nothing fits if every hopper is out of service" {
+  expect pick(List.filled(3, jammed(250_000)), usual_limits) fails :nothing_fits
 }
 
 test "the load to empty counts once" {

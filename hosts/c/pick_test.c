@@ -55,7 +55,7 @@ static void test_each_kind_of_answer_when_emptying(void) {
   EXPECT(ring[2].is_in_service);  // The search leaves the hopper out of its own copy, not ours.
   EXPECT(is_refusal(pick_emptying(ring, 4, 500000, 3), dumplings_NoBag_nothing_fits));
   ring[2].is_in_service = false;
-  EXPECT(is_refusal(pick_emptying(ring, 4, 500000, 2), dumplings_NoBag_nothing_fits));
+  EXPECT(is_refusal(pick_emptying(ring, 4, 500000, 2), dumplings_NoBag_out_of_service));
 
   // None of these may be cut down to a number that's in the ring.
   const int64_t strays[] = {4, 64, 256, INT64_C(1) << 32, -1, INT64_MIN};
@@ -65,6 +65,13 @@ static void test_each_kind_of_answer_when_emptying(void) {
   EXPECT(is_refusal(pick_emptying(NULL, 0, 500000, 0), dumplings_NoBag_no_such_hopper));
   EXPECT(is_refusal(pick_emptying(ring, 4, 0, 4), dumplings_NoBag_bad_limits));
   EXPECT(is_refusal(pick_emptying(ring, 41, 500000, 41), dumplings_NoBag_too_many_hoppers));
+}
+
+// A controller may have these numbers in its logs or its tables.
+static void test_the_reasons_keep_their_numbers(void) {
+  EXPECT(dumplings_NoBag_nothing_fits == 0 && dumplings_NoBag_bad_limits == 1);
+  EXPECT(dumplings_NoBag_too_many_hoppers == 2 && dumplings_NoBag_no_such_hopper == 3);
+  EXPECT(dumplings_NoBag_out_of_service == 4);
 }
 
 // The weights are spread so widely that an exact bag is rare.
@@ -143,6 +150,7 @@ static void test_the_largest_search_when_emptying(int hopper) {
 int main(void) {
   test_each_kind_of_answer();
   test_each_kind_of_answer_when_emptying();
+  test_the_reasons_keep_their_numbers();
   test_against_every_combination();
   test_the_largest_search();
   test_the_largest_search_when_emptying(0);
