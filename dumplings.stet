@@ -83,6 +83,9 @@ export fn pick(ring: [Hopper], limits: BagLimits) -> Bag fails NoBag uses nothin
     every gates: u64 { not is_allowed(ring, gates, limits.label_mg, limits.max_mg) }
   }
 
+  // It's given no hopper to empty, so it never blames one.
+  claim not (fails :no_such_hopper) and not (fails :out_of_service)
+
   // If a bag fits, one is picked, whatever refusals are added later.
   claim every gates: u64 {
     if ring.size <= 40
@@ -170,9 +173,15 @@ export fn pick_emptying(ring: [Hopper], limits: BagLimits, hopper: Int) -> Bag f
   claim (fails :bad_limits) == (ring.size <= 40 and not 0 < label <= most)
   claim (fails :no_such_hopper) == (has_good_ring and not 0 <= hopper < ring.size)
 
+  // Next it says so if the hopper is out of service, whatever it holds.
+  claim (fails :out_of_service) == (is_sensible and not ring[hopper].is_in_service)
+
   // In every other case it picks a bag if one with that load fits, and otherwise says so.
   claim succeeds == (is_sensible and has_a_bag_with(ring, hopper, label, most))
-  claim (fails :nothing_fits) == (is_sensible and not has_a_bag_with(ring, hopper, label, most))
+  claim (fails :nothing_fits)
+    == (is_sensible
+      and ring[hopper].is_in_service
+      and not has_a_bag_with(ring, hopper, label, most))
 
   claim never panics
   claim terminates

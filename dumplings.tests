@@ -266,7 +266,9 @@ fn expect_emptying_as_model(ring: [Hopper], limits: BagLimits) {
   allowed = allowed_gates(ring, limits)
   for hopper in 0..ring.size {
     with_load = allowed.filter(gates => (gates >> hopper) & 1 == 1)
-    if with_load.is_empty() {
+    if not ring[hopper].is_in_service {
+      expect pick_emptying(ring, limits, hopper) fails :out_of_service
+    } else if with_load.is_empty() {
       expect pick_emptying(ring, limits, hopper) fails :nothing_fits
     } else {
       expect_best_of(with_load, pick_emptying(ring, limits, hopper), ring, limits)
