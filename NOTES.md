@@ -1,14 +1,11 @@
 # Notes
 
 ## Open questions about the spec
-- May a hopper that's out of service be emptied into a bag? The ticket says that the named hopper is
-  opened, and doesn't mention its being out of service, but rule 2 says that such a hopper never is.
-  Rule 2 is kept, and the answer is that nothing fits. So the controller has to ask for the bag
-  before it takes a hopper out of service for cleaning.
+None.
 
 ## Rules that must always hold
 1. No bag is under the label weight, or reads over the maximum.
-2. A hopper that's out of service is never opened.
+2. A hopper that's out of service is never opened, and a request to empty it says why.
 3. No other allowed combination would have given away less.
 4. When two tie, the dumplings that have waited longest go first. That goes by the oldest load, then
    the second oldest, and so on. If one combination runs out of loads first, the other goes.
@@ -28,7 +25,7 @@
 13. The line never rejects a load to get going again while the advice has a hopper to name.
 14. A bag that's picked to empty a hopper always holds that hopper's load, counted once, and no other
     bag with that load would have given away less. Rules 1 to 6 hold for it too, with rules 3 to 5
-    going by just the combinations that hold that load.
+    going by just the combinations that hold that load, and a refusal coming before rule 5.
 
 ## Other rules
 - The allowed weights are one range, from the label weight to the maximum, with both ends allowed.
@@ -38,10 +35,11 @@
   zero, and that mustn't stop the line.
 - Among combinations that tie on both weight and waits, any may be picked, but the same input always
   gives the same answer.
-- A load that's to be emptied may make a bag by itself. If its hopper is empty or out of service,
+- A load that's to be emptied may make a bag by itself. If its hopper is in service but empty,
   nothing fits.
-- A request to empty a hopper first refuses what a pick refuses, and then a number that isn't in the
-  ring, including one below zero. Its worst case takes about the time and memory of a pick's.
+- A request to empty a hopper first refuses what a pick refuses, then a number that isn't in the
+  ring, including one below zero, and then a hopper that's out of service, loaded or not. Its worst
+  case takes about the time and memory of a pick's.
 - A hopper's score is the number of samples for which a pick would find a bag, if that one sample
   were added to its reading. A repeated sample counts each time. The advice is the hopper with the
   highest score, then the longest wait, then the lowest number.

@@ -119,7 +119,9 @@ int main(void) {
   dumplings_BagOrNoBag answer =
     dumplings_pick_emptying((dumplings_HopperSlice){ring, 4}, &limits, 2);
   if (answer.kind != dumplings_BagOrNoBag_ok) {
-    puts(answer.failed == dumplings_NoBag_nothing_fits ? "Nothing fits" : "Bad request");
+    if (answer.failed == dumplings_NoBag_nothing_fits) puts("Nothing fits");
+    else if (answer.failed == dumplings_NoBag_out_of_service) puts("It's out of service");
+    else puts("Bad request");
     return 1;
   }
   for (int i = 0; i < 4; i++) {
@@ -136,13 +138,14 @@ It opens hoppers 1 and 2, and expects 6000 mg over, though a pick would open 0 a
 away. Hopper 1 goes because it has waited longer than hopper 0. The named load may also make a bag
 by itself.
 
-If no bag with that load is within the limits, or the hopper is empty, nothing fits. The same goes
-for a hopper that's out of service, which is never opened, so ask for the bag before you take it out
-of service.
-
 It refuses what a pick refuses, and then a number that isn't in the ring, with
-`dumplings_NoBag_no_such_hopper`. Its worst case takes about the time and memory of a pick's. If
-memory runs out it aborts the process, while `dumplings_try_pick_emptying` returns a status.
+`dumplings_NoBag_no_such_hopper`. Next it refuses a hopper that's out of service, loaded or not, with
+`dumplings_NoBag_out_of_service`. Such a hopper is never opened, so ask for the bag before you take
+it out of service. Otherwise, if the hopper is empty or no bag with its load is within the limits,
+nothing fits.
+
+Its worst case takes about the time and memory of a pick's. If memory runs out it aborts the process,
+while `dumplings_try_pick_emptying` returns a status.
 
 ## The demo
 hosts/c has a controller for a simulated ring of 14 hoppers, with made-up dumplings of about 22 g and
@@ -198,8 +201,9 @@ For a pick that empties a hopper:
 - A hopper that's out of service, or empty, is never opened, even if it's the named one.
 - No other bag that fits and holds that load would have given away less. Ties go as in a pick.
 - The excess is what the opened hoppers weigh, each counted once, less the label weight.
-- It refuses what a pick refuses, and then a number that isn't in the ring. In every other case it
-  picks a bag if one with that load fits, and otherwise says that nothing does.
+- It refuses what a pick refuses, then a number that isn't in the ring, and then a named hopper
+  that's out of service, each with its own reason. In every other case it picks a bag if one with
+  that load fits, and otherwise says that nothing does.
 
 For the advice:
 - It never names a hopper that's empty or out of service.

@@ -127,7 +127,8 @@ export fn pick(ring: [Hopper], limits: BagLimits) -> Bag fails NoBag uses nothin
 }
 
 // Chooses as `pick` does, but only among the bags that hold this hopper's load, so that the hopper
-// can be cleaned. Hoppers count from 0. If it's empty or out of service, nothing fits.
+// can be cleaned. Hoppers count from 0. One that's out of service is refused, and nothing fits for
+// any other that's empty.
 export fn pick_emptying(ring: [Hopper], limits: BagLimits, hopper: Int) -> Bag fails NoBag
     uses nothing {
   spec label = limits.label_mg
@@ -189,6 +190,7 @@ export fn pick_emptying(ring: [Hopper], limits: BagLimits, hopper: Int) -> Bag f
   if ring.size > max_hoppers { fail :too_many_hoppers }
   if not 0 < limits.label_mg <= limits.max_mg { fail :bad_limits }
   if not 0 <= hopper < ring.size { fail :no_such_hopper }
+  if not ring[hopper].is_in_service { fail :out_of_service }
 
   best = search.best_with(ring, hopper, limits.label_mg, limits.max_mg) else fail :nothing_fits
   prove every other: u64 {
