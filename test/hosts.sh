@@ -25,9 +25,14 @@ dist/pick_test
 compile -o dist/advice_test hosts/c/advice_test.c
 dist/advice_test
 
+# Prints the block of C that follows these words in README.md.
+code_after() {
+  sed -n "/$1/,/^\`\`\`\$/p" README.md | sed '1,/^```c$/d; $d'
+}
+
 # README.md's examples build as they're shown there, and give the answers that it describes.
 run_example() {
-  sed -n "/Save this as dist.$1.c:/,/^\`\`\`\$/p" README.md | sed '1,/^```c$/d; $d' > "dist/$1.c"
+  code_after "Save this as dist.$1.c:" > "dist/$1.c"
   cc $flags "dist/$1.c" dist/c/libdumplings.a -pthread -o "dist/$1"
   "dist/$1" > dist/printed.txt
 }
@@ -38,6 +43,11 @@ run_example advice
 echo 'Top up hopper 2, for a bag with 3 of 3 samples' | diff - dist/printed.txt
 run_example emptying
 printf 'Open hopper 1\nOpen hopper 2\nExpect 6000 mg over\n' | diff - dist/printed.txt
+
+# Its way to carry on after a lack of memory works for each of them.
+code_after 'To carry on' > dist/carry_on.inc
+compile -iquote dist -o dist/heap_test hosts/c/heap_test.c
+dist/heap_test
 
 # The tests' copy of the controller reaches the line and the library through hosts/c/spy.c.
 cc $flags -Dline_open_gate=spy_open_gate -Dline_drop_dumpling=spy_drop_dumpling \

@@ -1,0 +1,70 @@
+// Tests that a caller who keeps one heap can carry on after a lack of memory, by doing as README.md
+// says. test/hosts.sh copies those lines from there into carry_on.inc.
+#include "dumplings.h"
+#include "expect.h"
+
+static const dumplings_BagLimits limits = {.label_mg = 500000, .max_mg = 510000};
+static dumplings_Heap heap;
+
+static void carry_on(void) {
+#include "carry_on.inc"
+}
+
+// Makes the call in one of README.md's examples. If that returns, it must give the answer shown.
+typedef dumplings_TryStatus Example(void);
+
+static void expect_bag(dumplings_BagOrNoBag answer, uint64_t gates, int32_t excess_mg) {
+  EXPECT(answer.kind == dumplings_BagOrNoBag_ok);
+  EXPECT(answer.ok.gates == gates && answer.ok.excess_mg == excess_mg);
+}
+
+static dumplings_TryStatus try_pick(void) {
+  dumplings_Hopper ring[] = {
+    {248000, 1000, true}, {253000, 2000, true}, {252000, 8000, false}, {253000, 5000, true}};
+  dumplings_BagOrNoBag answer = {0};
+  dumplings_TryStatus status =
+    dumplings_try_pick(&heap, (dumplings_HopperSlice){ring, 4}, &limits, &answer);
+  if (status == dumplings_RETURNED) expect_bag(answer, 1 << 0 | 1 << 3, 1000);
+  return status;
+}
+
+static dumplings_TryStatus try_advice(void) {
+  dumplings_Hopper ring[] = {
+    {300000, 9000, true}, {177000, 2000, true}, {250000, 4000, true}, {232000, 3000, true}};
+  int32_t samples_mg[] = {20000, 22000, 24000};
+  dumplings_TopUpOrNoTopUp advice = {0};
+  dumplings_TryStatus status = dumplings_try_advise(
+    &heap, (dumplings_HopperSlice){ring, 4}, &limits, (dumplings_I32Slice){samples_mg, 3}, &advice);
+  if (status == dumplings_RETURNED) {
+    EXPECT(advice.kind == dumplings_TopUpOrNoTopUp_ok);
+    EXPECT(advice.ok.hopper == 2 && advice.ok.score == 3);
+  }
+  return status;
+}
+
+static dumplings_TryStatus try_emptying(void) {
+  dumplings_Hopper ring[] = {
+    {250000, 1000, true}, {250000, 2000, true}, {256000, 3000, true}, {120000, 4000, true}};
+  dumplings_BagOrNoBag answer = {0};
+  dumplings_TryStatus status =
+    dumplings_try_pick_emptying(&heap, (dumplings_HopperSlice){ring, 4}, &limits, 2, &answer);
+  if (status == dumplings_RETURNED) expect_bag(answer, 1 << 1 | 1 << 2, 6000);
+  return status;
+}
+
+static Example *const examples[] = {try_pick, try_advice, try_emptying};
+enum { EXAMPLES = sizeof examples / sizeof *examples };
+
+static void test_carrying_on_after_a_limit_of_one_byte(Example *example) {
+  heap.limit = 1;
+  EXPECT(example() == dumplings_OUT_OF_MEMORY);
+  heap.limit = 0;
+  EXPECT(example() == dumplings_HEAP_LOST);
+  carry_on();
+  EXPECT(example() == dumplings_RETURNED);
+  dumplings_free_heap(&heap);
+}
+
+int main(void) {
+  for (int i = 0; i < EXAMPLES; i++) test_carrying_on_after_a_limit_of_one_byte(examples[i]);
+}
