@@ -1,5 +1,6 @@
 // Tests that a caller who keeps one heap can carry on after a lack of memory, by doing as README.md
 // says. test/hosts.sh copies those lines from there into carry_on.inc.
+#include <stdlib.h>
 #include "dumplings.h"
 #include "expect.h"
 
@@ -56,7 +57,7 @@ static Example *const examples[] = {try_pick, try_advice, try_emptying};
 enum { EXAMPLES = sizeof examples / sizeof *examples };
 
 static void test_carrying_on_after_a_limit_of_one_byte(Example *example) {
-  heap.limit = 1;
+  heap = (dumplings_Heap){.limit = 1};
   EXPECT(example() == dumplings_OUT_OF_MEMORY);
   heap.limit = 0;
   EXPECT(example() == dumplings_HEAP_LOST);
@@ -65,6 +66,47 @@ static void test_carrying_on_after_a_limit_of_one_byte(Example *example) {
   dumplings_free_heap(&heap);
 }
 
+static int blocks_left, blocks_held;
+
+static void *allocate(void *context, size_t size) {
+  (void)context;
+  if (blocks_left == 0) return NULL;
+  blocks_left--;
+  blocks_held++;
+  return malloc(size);
+}
+
+static void release(void *context, void *block) {
+  (void)context;
+  blocks_held--;
+  free(block);
+}
+
+// Memory runs out at each block that the call asks for, in turn. Nothing may leak, and the next call
+// has to work, whichever it is.
+static void test_carrying_on_wherever_memory_runs_out(Example *starved, Example *next) {
+  for (int blocks = 0;; blocks++) {
+    blocks_left = blocks;
+    heap = (dumplings_Heap){.allocate = allocate, .release = release};
+    dumplings_TryStatus status = starved();
+    if (status == dumplings_RETURNED) {
+      EXPECT(blocks > 0);
+      dumplings_free_heap(&heap);
+      return;
+    }
+
+    EXPECT(status == dumplings_OUT_OF_MEMORY);
+    carry_on();
+    EXPECT(blocks_held == 0 && next() == dumplings_RETURNED);
+    dumplings_free_heap(&heap);
+  }
+}
+
 int main(void) {
-  for (int i = 0; i < EXAMPLES; i++) test_carrying_on_after_a_limit_of_one_byte(examples[i]);
+  for (int i = 0; i < EXAMPLES; i++) {
+    for (int next = 0; next < EXAMPLES; next++) {
+      test_carrying_on_wherever_memory_runs_out(examples[i], examples[next]);
+    }
+    test_carrying_on_after_a_limit_of_one_byte(examples[i]);
+  }
 }
