@@ -147,6 +147,21 @@ nothing fits.
 Its worst case takes about the time and memory of a pick's. If memory runs out it aborts the process,
 while `dumplings_try_pick_emptying` returns a status.
 
+## If memory runs out
+Each `dumplings_try_` call takes a `dumplings_Heap`, which starts zeroed, and whose `limit` can cap
+its memory. A call that runs out returns `dumplings_OUT_OF_MEMORY`, with no answer. Every later call
+with that heap returns `dumplings_HEAP_LOST`, even if you lift the limit or free it.
+To carry on, free the heap, and then zero it:
+
+```c
+dumplings_free_heap(&heap);
+heap = (dumplings_Heap){0};
+```
+
+That also clears its limit and any allocator of yours, so set those again if you want them. Then
+repeat the call. Earlier answers are still good, as they hold none of the heap's memory. Or make a
+new heap for each call, as hosts/c/controller.c does.
+
 ## The demo
 hosts/c has a controller for a simulated ring of 14 hoppers, with made-up dumplings of about 22 g and
 the occasional jam. It runs an eight-hour shift, and reports how much food that gave away.
@@ -232,6 +247,8 @@ Everything in C is only tested, by test/hosts.sh, test/controller.sh and test/bl
 - **The library, from C:** passing values in and out, the examples above, the memory that the
   largest search asks for, with and without a hopper to empty, the same for the hardest advice, and
   that advice for 32 hoppers takes under a second.
+- **Carrying on after a lack of memory.** Each example's call is limited to 1 byte, and is also
+  refused each of its blocks in turn. After the two lines above, it gives the answer shown.
 - **The controller.** hosts/c/audit.c follows every cycle of 34 whole shifts, 5,000 odd rings and
   600 longer runs with many misses. Four of the shifts keep stopping, and are started again. It sees
   each gate open, times the loads, tries every combination and keeps its own books. It checks that:
