@@ -170,15 +170,20 @@ the occasional jam. It runs an eight-hour shift, and reports how much food that 
       dist/c/dumplings_try.c dist/c/libdumplings.a -pthread -o dist/shift
     dist/shift
     dist/shift 1000 1020 7
+    dist/shift 500 510 1 3 6
 
-The arguments are the label weight and the maximum, in grams, and a seed. Without them it packs bags
-of 500 to 510 g, and the report ends:
+The arguments are the label weight and the maximum, in grams, a seed, and the portions. Without them
+it packs bags of 500 to 510 g, and the report ends:
 
     Packed 28710 bags of 500 g, 14370.7 kg in all.
     Gave away 15.69 kg, which is 0.55 g a bag or 0.11%. The scales expected 8.46 kg.
     Nothing fitted in 90 cycles.
     Topped up 85 times on advice, and a bag followed 49 times.
     Rejected 0.20 kg to get going again, and 2.26 kg that had thawed.
+
+The portions are the fewest and the most dumplings that the feeder drops into an empty hopper. Give
+both or neither, as whole numbers with 1 <= FEWEST <= MOST <= 1000. The report's first line shows
+them, as in `Portions of 2 to 5 dumplings.`
 
 The maximum is a limit on the readings. The scales round down to 0.1 g, so a bag may really weigh up
 to 0.1 g more for each hopper opened.

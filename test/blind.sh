@@ -25,7 +25,7 @@ expect_status() {
   [ "$status" -eq "$1" ] || { echo "shift $2 exited with $status, and not $1" >&2; exit 1; }
 }
 
-# test/reports/blind has what these shifts printed before there was any advice.
+# test/reports/blind has the portions, and then what these shifts printed before there was advice.
 expect_as_kept() {
   expect_status "$1" "$2"
   kept="test/reports/blind/$(echo "$2" | tr ' ' -).txt"
@@ -33,11 +33,11 @@ expect_as_kept() {
     diff "$kept" -
 }
 
-expect_as_kept 0 '500 510'
-expect_as_kept 0 '1000 1020 7'
-expect_as_kept 0 '400 410'
-expect_as_kept 1 '200 204'
-expect_as_kept 1 '1000 1020'
+expect_as_kept 0 '500 510 1 3 6'
+expect_as_kept 0 '1000 1020 7 6 12'
+expect_as_kept 0 '400 410 1 3 6'
+expect_as_kept 1 '200 204 1 2 4'
+expect_as_kept 1 '1000 1020 1 6 12'
 
 expect_as_audited() {
   expect_status "$1" "$2"
@@ -47,11 +47,11 @@ expect_as_audited() {
 }
 
 # Two of these often miss, and two mostly do (up to 59 times in a row).
-for arguments in '400 410 1' '5000 5001 1' '500 500 15' '150 155 25'; do
+for arguments in '400 410 1 3 6' '5000 5001 1 26 52' '500 500 15 3 6' '150 155 25 1 2'; do
   expect_as_audited 0 "$arguments"
 done
 
 # Two of these mostly miss, one stops in its third hour, and one in the last cycle of its second.
-for arguments in '5000 5000 2' '250 255 3' '1000 1020 1' '250 255 2364'; do
+for arguments in '5000 5000 2 26 52' '250 255 3 2 4' '1000 1020 1 6 12' '250 255 2364 2 4'; do
   expect_as_audited 1 "$arguments"
 done

@@ -61,20 +61,17 @@ grep -q '^Gave away .* g a bag' dist/report.txt
 dist/shift 500 510 1 | cmp - dist/report.txt
 
 # These shifts run to their end, and print exactly the reports that are kept in test/reports.
-diff test/reports/500-510.txt dist/report.txt
-dist/shift 1000 1020 7 > dist/printed.txt
-diff test/reports/1000-1020-7.txt dist/printed.txt
-dist/shift 1000 1020 > dist/printed.txt
-diff test/reports/1000-1020.txt dist/printed.txt
-dist/shift 400 410 > dist/printed.txt
-diff test/reports/400-410.txt dist/printed.txt
+for arguments in '500 510 1 3 6' '1000 1020 7 6 12' '1000 1020 1 6 12' '400 410 1 3 6'; do
+  dist/shift $arguments > dist/printed.txt
+  diff "test/reports/$(echo "$arguments" | tr ' ' -).txt" dist/printed.txt
+done
 
 # Every figure in the report agrees with an audit of the same shift. After three ordinary shifts come
 # two that often miss, two that mostly do (up to 59 times in a row), and one with much giveaway.
 # The last rejects more milligrams than fit in an int32_t, both as thawed and to get going again.
 compile -o dist/report_test hosts/c/report_test.c $audited_line
-for arguments in '500 510 1' '1000 1020 7' '1000 1020 1' '400 410 1' '5000 5001 1' '250 255 83' \
-  '150 155 432' '30 100 4' '600000 601000 5'; do
+for arguments in '500 510 1 3 6' '1000 1020 7 6 12' '1000 1020 1 6 12' '400 410 1 3 6' \
+  '5000 5001 1 26 52' '250 255 83 2 4' '150 155 432 1 2' '30 100 4 1 2' '600000 601000 5'; do
   dist/report_test $arguments > dist/audited.txt
   dist/shift $arguments > dist/printed.txt
   diff dist/audited.txt dist/printed.txt
@@ -83,8 +80,9 @@ done
 # So does the report of a shift that misses 60 in a row, and its reason. Two of these always miss,
 # five mostly do, one stops in its third hour, and one in the last cycle of its first. The last two
 # are of the largest bag, and pack none and two.
-for arguments in '5 10 1' '10 12 1' '5000 5000 2' '250 255 3' '250 255 2364' '500 500 15' \
-  '150 155 25' '250 255 19' '500 500 435' '2147483 2147483 5' '2147483 2147483 11040'; do
+for arguments in '5 10 1 1 2' '10 12 1 1 2' '5000 5000 2 26 52' '250 255 3 2 4' '250 255 2364 2 4' \
+  '500 500 15 3 6' '150 155 25 1 2' '250 255 19 2 4' '500 500 435 3 6' \
+  '2147483 2147483 5' '2147483 2147483 11040'; do
   expect_misses_to_stop $arguments
   dist/report_test $arguments > dist/audited.txt 2> dist/audited_stop.txt ||
     { cat dist/audited_stop.txt >&2; exit 1; }
@@ -99,10 +97,10 @@ tail -n 5 dist/report.txt | diff dist/readme.txt -
 # A shift that runs out of memory in its second hour says so, and reports what it packed until then.
 compile -o dist/starved_shift -DPICKS_LEFT=5000 hosts/c/shift.c $audited_line
 status=0
-dist/starved_shift > dist/printed.txt 2> dist/stopped.txt || status=$?
+dist/starved_shift 500 510 1 3 6 > dist/printed.txt 2> dist/stopped.txt || status=$?
 [ "$status" -eq 1 ]
 grep -qx 'The line stopped with its gates shut: the picker ran out of memory' dist/stopped.txt
-dist/report_test 500 510 1 5000 > dist/audited.txt
+dist/report_test 500 510 1 3 6 5000 > dist/audited.txt
 diff dist/audited.txt dist/printed.txt
 
 # A report that can't be written is a failure, however the shift ended. A terminal is written to a
@@ -127,6 +125,7 @@ dist/shift 10 12 2>&1 | tail -n 1 | grep -q "^$stopped_for_misses"
 # No dumpling is as light as this bag, so the line stops after a minute.
 expect_misses_to_stop 10 12
 diff - dist/printed.txt <<END
+Portions of 1 to 2 dumplings.
 Hour   Bags  Missed   Given away
 
 Packed 0 bags of 10 g, 0.0 kg in all.
@@ -138,7 +137,7 @@ echo "$stopped_for_misses, with 14 of 14 hoppers in service" | diff - dist/stopp
 sed -n '/^    The line stopped /s/^    //p' README.md | diff - dist/stopped.txt
 
 # This bag can be made, but not in the first minute, even with advice.
-expect_misses_to_stop 200 200
+expect_misses_to_stop 200 200 1 2 4
 grep -q '^Packed 0 bags of 200 g' dist/printed.txt
 grep -qx 'Nothing fitted in 60 cycles\.' dist/printed.txt
 grep -qx 'Topped up 5 times on advice, and a bag followed 0 times\.' dist/printed.txt
@@ -146,15 +145,18 @@ grep -q '^Rejected 1\.60 kg to get going again' dist/printed.txt
 echo "$stopped_for_misses, with 14 of 14 hoppers in service" | diff - dist/stopped.txt
 
 # This shift keeps going until its third hour.
-expect_misses_to_stop 250 255 19
+expect_misses_to_stop 250 255 19 2 4
 [ "$(awk '/^ / { printf "%s,", $1 }' dist/printed.txt)" = 1,2, ]
 grep -q '^Packed 2829 bags of 250 g' dist/printed.txt
 grep -qx 'Nothing fitted in 6217 cycles\.' dist/printed.txt
 grep -qx 'Rejected 130\.64 kg to get going again, and 0\.67 kg that had thawed\.' dist/printed.txt
 
-for arguments in '500' '0 10' '500 499' '500g 510' '500 9999999' '500 510 -1' '500 510 1 1'; do
+for arguments in '500' '0 10' '500 499' '500g 510' '500 9999999' '500 510 -1' '500 510 1 1' \
+  '500 510 1 3' '500 510 1 0 6' '500 510 1 4 3' '500 510 1 3 1001' '500 510 1 3 x' \
+  '500 510 1 3 6 9' '500 510 1 -1 6' '500 510 1 2.5 6' '500 510 1 3 4294967302'; do
   status=0
-  dist/shift $arguments 2> dist/usage.txt || status=$?
+  dist/shift $arguments > dist/printed.txt 2> dist/usage.txt || status=$?
   [ "$status" -eq 2 ]
+  [ ! -s dist/printed.txt ]
   grep -q '^usage' dist/usage.txt
 done

@@ -150,7 +150,7 @@ const char *run_cycle(Line *line, Shift *shift) {
     return "the picker refused, for a reason that this controller doesn't know";
   }
 
-  line_refill(line, shift->limits.label_mg);
+  line_refill(line);
   line_wait_for_next_cycle(line);
   return NULL;
 }

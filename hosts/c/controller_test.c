@@ -6,6 +6,7 @@
 #include "spy.h"
 
 static const dumplings_BagLimits usual_limits = {.label_mg = 500000, .max_mg = 510000};
+static const Portions three_to_six = {.fewest = 3, .most = 6};
 
 enum { CYCLES = 8 * 3600000 / CYCLE_MS };
 
@@ -20,10 +21,10 @@ static int run_through_stops(Audit *audit, int count) {
   return stops;
 }
 
-static void test_whole_shifts(dumplings_BagLimits limits) {
+static void test_whole_shifts(dumplings_BagLimits limits, Portions portions) {
   for (uint64_t seed = 1; seed <= 10; seed++) {
-    Line line = line_new(seed);
-    line_refill(&line, limits.label_mg);
+    Line line = line_new(seed, portions);
+    line_refill(&line);
     Audit audit = audit_new(line, limits);
     run_cycles(&audit, CYCLES);
     EXPECT(audit.shift.bags > CYCLES * 95 / 100);
@@ -31,10 +32,11 @@ static void test_whole_shifts(dumplings_BagLimits limits) {
 }
 
 // `shift` ends at the first stop, so these check recovery in the hours that it never gets to.
-static void test_a_whole_shift_that_keeps_stopping(int label_g, int max_g, uint64_t seed) {
+static void test_a_whole_shift_that_keeps_stopping(int label_g, int max_g, uint64_t seed,
+                                                   Portions portions) {
   dumplings_BagLimits limits = {.label_mg = label_g * 1000, .max_mg = max_g * 1000};
-  Line line = line_new(seed);
-  line_refill(&line, limits.label_mg);
+  Line line = line_new(seed, portions);
+  line_refill(&line);
   Audit audit = audit_new(line, limits);
   EXPECT(run_through_stops(&audit, CYCLES) > 0);
   EXPECT(audit.shift.missed_cycles > CYCLES / 2);
@@ -47,7 +49,7 @@ static void set_load(Line *line, int index, int32_t weight_mg, int64_t waited_ms
 }
 
 static Line line_with_equal_loads(int32_t weight_mg) {
-  Line line = line_new(1);
+  Line line = line_new(1, three_to_six);
   for (int i = 0; i < HOPPERS; i++) set_load(&line, i, weight_mg, 0);
   return line;
 }
@@ -65,7 +67,7 @@ static void test_any_hopper_can_make_the_best_bag(void) {
 // The waits are long and only a millisecond apart, so rounding or capping them would show.
 static void test_the_oldest_load_goes_first_from_any_hopper(void) {
   for (int oldest = 0; oldest < HOPPERS; oldest++) {
-    Line line = line_new(1);
+    Line line = line_new(1, three_to_six);
     for (int i = 0; i < HOPPERS; i++) set_load(&line, i, 500000, i == oldest ? 119999 : 119998);
     Audit audit = audit_new(line, usual_limits);
     audit_cycle(&audit);
@@ -284,7 +286,7 @@ static void test_odd_rings(void) {
   static const int64_t waits_ms[] = {0, 1000, 1001, 119000, 120000, 120001, INT64_C(1) << 32};
   static const int32_t slacks_mg[] = {0, 5000, 10000, 500000};
   for (uint64_t seed = 0; seed < 5000; seed++) {
-    Line line = line_new(seed);
+    Line line = line_new(seed, three_to_six);
     line.now_ms = INT64_C(5) << 30;  // Two months, which doesn't fit in 32 bits.
     for (int i = 0; i < HOPPERS; i++) {
       int32_t weight_mg = ANY_OF(weights_mg);
@@ -307,7 +309,7 @@ static void test_long_runs_without_a_bag(void) {
   uint64_t stopped_with = 0;  // Bit n says that a line stopped with n hoppers in service.
   int last_moment_bags = 0, stops_with_thawing = 0;
   for (uint64_t seed = 0; seed < 600; seed++) {
-    Line line = line_new(seed);
+    Line line = line_new(seed, three_to_six);
     for (int i = 0; i < HOPPERS; i++) {
       int32_t weight_mg = ANY_OF(weights_mg);
       set_load(&line, i, weight_mg, ANY_OF(waits_ms));
@@ -358,8 +360,8 @@ static void test_a_cycle_that_stops_keeps_thawed_loads_out_of_the_bag(void) {
 }
 
 static void test_bad_limits_stop_the_line(void) {
-  Line line = line_new(1);
-  line_refill(&line, 500000);
+  Line line = line_new(1, three_to_six);
+  line_refill(&line);
   dumplings_BagLimits limits = {.label_mg = 500000, .max_mg = 499999};
   EXPECT(strstr(expect_stop(line, limits), "label weight") != NULL);
 }
@@ -515,11 +517,12 @@ int main(void) {
   test_a_pick_that_stops_stops_the_line(dumplings_OUT_OF_MEMORY, "the picker ran out of memory");
   test_a_pick_that_stops_stops_the_line(dumplings_OUT_OF_STACK, "the picker ran out of stack");
   test_a_pick_that_stops_stops_the_line(dumplings_PANICKED, NULL);
-  test_whole_shifts(usual_limits);
-  test_whole_shifts((dumplings_BagLimits){.label_mg = 250000, .max_mg = 275000});
-  test_whole_shifts((dumplings_BagLimits){.label_mg = 5000000, .max_mg = 5025000});
-  test_a_whole_shift_that_keeps_stopping(5000, 5000, 2);
-  test_a_whole_shift_that_keeps_stopping(250, 255, 3);
-  test_a_whole_shift_that_keeps_stopping(10, 12, 1);
-  test_a_whole_shift_that_keeps_stopping(2147483, 2147483, 5);
+  test_whole_shifts(usual_limits, three_to_six);
+  test_whole_shifts((dumplings_BagLimits){.label_mg = 250000, .max_mg = 275000}, (Portions){2, 4});
+  test_whole_shifts((dumplings_BagLimits){.label_mg = 5000000, .max_mg = 5025000},
+                    (Portions){26, 52});
+  test_a_whole_shift_that_keeps_stopping(5000, 5000, 2, (Portions){26, 52});
+  test_a_whole_shift_that_keeps_stopping(250, 255, 3, (Portions){2, 4});
+  test_a_whole_shift_that_keeps_stopping(10, 12, 1, (Portions){1, 2});
+  test_a_whole_shift_that_keeps_stopping(2147483, 2147483, 5, (Portions){10738, 21476});
 }

@@ -24,8 +24,13 @@ void line_drop_dumpling(Line *line, int index) {
   line->fed_mg += weight_mg;
 }
 
-Line line_new(uint64_t seed) {
-  Line line = {.random_state = seed};
+Portions default_portions(int32_t label_g) {
+  int32_t fewest = 1 + label_g / 200;
+  return (Portions){.fewest = fewest, .most = 2 * fewest};
+}
+
+Line line_new(uint64_t seed, Portions portions) {
+  Line line = {.portions = portions, .random_state = seed};
   start_batch(&line);
   return line;
 }
@@ -38,11 +43,10 @@ int32_t line_read_scale(const Line *line, int index) {
   return line->hoppers[index].weight_mg / SCALE_STEP_MG * SCALE_STEP_MG;
 }
 
-void line_refill(Line *line, int32_t bag_mg) {
-  int32_t fewest = 1 + bag_mg / 200000;  // Three to six dumplings, for a bag of 500 g.
+void line_refill(Line *line) {
   for (int i = 0; i < HOPPERS; i++) {
     if (line->hoppers[i].weight_mg > 0 || !line_is_in_service(line, i)) continue;
-    int32_t count = random_between(line, fewest, 2 * fewest);
+    int32_t count = random_between(line, line->portions.fewest, line->portions.most);
     while (count-- > 0) line_drop_dumpling(line, i);
   }
 }

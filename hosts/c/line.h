@@ -12,8 +12,14 @@ typedef struct {
   int64_t jammed_until_ms;
 } Hopper;
 
+// How many dumplings the feeder drops into an empty hopper, including both ends.
+typedef struct {
+  int32_t fewest, most;
+} Portions;
+
 typedef struct {
   Hopper hoppers[HOPPERS];
+  Portions portions;
   int64_t now_ms;
   int64_t fed_mg;     // All the food that has entered the ring.
   int64_t bagged_mg;  // All the food that has fallen into a bag.
@@ -23,16 +29,19 @@ typedef struct {
 
 typedef enum { INTO_BAG, INTO_REJECT_CHUTE } Destination;
 
+// The portions for this label weight, unless the supervisor sets others.
+Portions default_portions(int32_t label_g);
+
 // Returns a line with empty hoppers. The same seed always makes the same dumplings and jams.
-Line line_new(uint64_t seed);
+Line line_new(uint64_t seed, Portions portions);
 
 bool line_is_in_service(const Line *line, int index);
 
 // A scale rounds down, so a bag never holds less than its readings add up to.
 int32_t line_read_scale(const Line *line, int index);
 
-// Drops roughly a fifth of a bag into each empty hopper that's in service.
-void line_refill(Line *line, int32_t bag_mg);
+// Drops a portion into each empty hopper that's in service.
+void line_refill(Line *line);
 
 void line_drop_dumpling(Line *line, int index);
 

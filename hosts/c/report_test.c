@@ -1,6 +1,6 @@
-// Prints the report that `shift LABEL_GRAMS MAX_GRAMS SEED` should, for test/hosts.sh to compare.
-// Its figures are from the audit's books, with the giveaway added up a bag at a time. A fourth
-// argument ends the shift after that many cycles. If misses stop the line, the reason goes to
+// Prints the report that `shift LABEL_GRAMS MAX_GRAMS SEED [FEWEST MOST]` should, for the scripts
+// to compare. Its figures are from the audit's books, with the giveaway added up a bag at a time. A
+// sixth argument ends the shift after that many cycles. If the line stops, the reason goes to
 // standard error.
 #include <stdio.h>
 #include <stdlib.h>
@@ -24,14 +24,17 @@ static void count_cycle(Tally *tally, int64_t bag_mg, int32_t label_mg) {
 }
 
 int main(int argc, char **argv) {
-  EXPECT(argc == 4 || argc == 5);
-  int label_g = atoi(argv[1]), cycles = argc == 5 ? atoi(argv[4]) : 8 * 3600;
+  EXPECT(argc == 4 || argc == 6 || argc == 7);
+  int label_g = atoi(argv[1]), cycles = argc == 7 ? atoi(argv[6]) : 8 * 3600;
   dumplings_BagLimits limits = {.label_mg = label_g * 1000, .max_mg = atoi(argv[2]) * 1000};
-  Line line = line_new(strtoull(argv[3], NULL, 10));
-  line_refill(&line, limits.label_mg);
+  Portions portions =
+    argc > 4 ? (Portions){atoi(argv[4]), atoi(argv[5])} : default_portions(label_g);
+  Line line = line_new(strtoull(argv[3], NULL, 10), portions);
+  line_refill(&line);
   Audit audit = audit_new(line, limits);
   const Shift *books = &audit.books;
 
+  printf("Portions of %d to %d dumplings.\n", portions.fewest, portions.most);
   puts("Hour   Bags  Missed   Given away");
   Tally hour = {0}, all = {0};
   const char *problem = NULL;

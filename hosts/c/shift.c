@@ -5,7 +5,7 @@
 #include <stdlib.h>
 #include "controller.h"
 
-enum { HOURS = 8, CYCLES_PER_HOUR = 3600000 / CYCLE_MS };
+enum { HOURS = 8, CYCLES_PER_HOUR = 3600000 / CYCLE_MS, MAX_SET_PORTION = 1000 };
 
 static bool parse_number(const char *text, long long low, long long high, long long *number) {
   char *end;
@@ -49,21 +49,28 @@ static int end_shift(const Shift *shift, const char *problem) {
 }
 
 int main(int argc, char **argv) {
-  long long label_g = 500, max_g = 510, seed = 1;
-  if (argc == 2 || argc > 4 ||
+  long long label_g = 500, max_g = 510, seed = 1, fewest = 0, most = 0;
+  if (argc == 2 || argc == 5 || argc > 6 ||
       (argc > 2 && !parse_number(argv[1], 1, INT32_MAX / 1000, &label_g)) ||
       (argc > 2 && !parse_number(argv[2], label_g, INT32_MAX / 1000, &max_g)) ||
-      (argc > 3 && !parse_number(argv[3], 0, INT64_MAX, &seed))) {
-    fprintf(stderr, "usage: shift [LABEL_GRAMS MAX_GRAMS [SEED]]\n");
+      (argc > 3 && !parse_number(argv[3], 0, INT64_MAX, &seed)) ||
+      (argc > 5 && !parse_number(argv[4], 1, MAX_SET_PORTION, &fewest)) ||
+      (argc > 5 && !parse_number(argv[5], fewest, MAX_SET_PORTION, &most))) {
+    fprintf(stderr, "usage: shift [LABEL_GRAMS MAX_GRAMS [SEED [FEWEST MOST]]]\n");
     fprintf(stderr, "These are whole numbers, with 1 <= LABEL_GRAMS <= MAX_GRAMS <= %d.\n",
             INT32_MAX / 1000);
+    fprintf(stderr, "A portion is FEWEST to MOST dumplings, with 1 <= FEWEST <= MOST <= %d.\n",
+            MAX_SET_PORTION);
     return 2;
   }
 
-  Line line = line_new((uint64_t)seed);
+  Portions portions =
+    argc > 5 ? (Portions){(int32_t)fewest, (int32_t)most} : default_portions((int32_t)label_g);
+  Line line = line_new((uint64_t)seed, portions);
   Shift shift = {.limits = {.label_mg = (int32_t)label_g * 1000, .max_mg = (int32_t)max_g * 1000}};
-  line_refill(&line, shift.limits.label_mg);
+  line_refill(&line);
 
+  printf("Portions of %" PRId32 " to %" PRId32 " dumplings.\n", portions.fewest, portions.most);
   printf("Hour   Bags  Missed   Given away\n");
   for (int hour = 1; hour <= HOURS; hour++) {
     Shift before = shift;

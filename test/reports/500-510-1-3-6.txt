@@ -1,3 +1,4 @@
+Portions of 3 to 6 dumplings.
 Hour   Bags  Missed   Given away
    1   3583      17       1851 g
    2   3594       6       1609 g

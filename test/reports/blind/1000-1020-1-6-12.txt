@@ -1,3 +1,4 @@
+Portions of 6 to 12 dumplings.
 Hour   Bags  Missed   Given away
    1   3600       0       1281 g
    2   3600       0       1324 g

@@ -1,3 +1,4 @@
+Portions of 6 to 12 dumplings.
 Hour   Bags  Missed   Given away
    1   3597       3       1336 g
    2   3600       0       1283 g

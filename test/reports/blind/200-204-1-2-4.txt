@@ -1,3 +1,4 @@
+Portions of 2 to 4 dumplings.
 Hour   Bags  Missed   Given away
 
 Packed 0 bags of 200 g, 0.0 kg in all.

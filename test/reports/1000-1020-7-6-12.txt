@@ -1,3 +1,4 @@
+Portions of 6 to 12 dumplings.
 Hour   Bags  Missed   Given away
    1   3598       2       1351 g
    2   3599       1       1504 g

@@ -1,3 +1,4 @@
+Portions of 3 to 6 dumplings.
 Hour   Bags  Missed   Given away
    1   3595       5       1675 g
    2   3596       4       1704 g

@@ -1,3 +1,4 @@
+Portions of 3 to 6 dumplings.
 Hour   Bags  Missed   Given away
    1   3469     131       4258 g
    2   3409     191       3475 g

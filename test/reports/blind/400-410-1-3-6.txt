@@ -1,3 +1,4 @@
+Portions of 3 to 6 dumplings.
 Hour   Bags  Missed   Given away
    1   2713     887       7292 g
    2   3213     387       3481 g
