@@ -26,6 +26,7 @@ None.
 14. A bag that's picked to empty a hopper always holds that hopper's load, counted once, and no other
     bag with that load would have given away less. Rules 1 to 6 hold for it too, with rules 3 to 5
     going by just the combinations that hold that load, and a refusal coming before rule 5.
+15. Every refill is within the portions that the report shows.
 
 ## Other rules
 - The allowed weights are one range, from the label weight to the maximum, with both ends allowed.

@@ -266,6 +266,7 @@ Everything in C is only tested, by test/hosts.sh, test/controller.sh and test/bl
     to get going again
   - otherwise the right hopper is topped up or rejected, on the right miss
   - a top-up doesn't renew a load
+  - each refill, including the first, is within the portions that the report shows
   - the line stops on the 60th miss in a row and no sooner, says why, and adds no more food
   - loads are rejected as thawed after two minutes, and no sooner
   - a jammed or empty hopper stays shut, and all the food is accounted for, even after a stop

@@ -66,18 +66,29 @@ for arguments in '500 510 1 3 6' '1000 1020 7 6 12' '1000 1020 1 6 12' '400 410 
   diff "test/reports/$(echo "$arguments" | tr ' ' -).txt" dist/printed.txt
 done
 
+compile -o dist/report_test hosts/c/report_test.c $audited_line
+
+expect_as_audited() {
+  dist/report_test $1 > dist/audited.txt
+  dist/shift $1 > dist/printed.txt
+  diff dist/audited.txt dist/printed.txt
+}
+
 # Every figure in the report agrees with an audit of the same shift. After three ordinary shifts come
 # two that often miss, two that mostly do (up to 59 times in a row), and one with much giveaway.
 # The last rejects more milligrams than fit in an int32_t, both as thawed and to get going again.
-compile -o dist/report_test hosts/c/report_test.c $audited_line
 for arguments in '500 510 1 3 6' '1000 1020 7 6 12' '1000 1020 1 6 12' '400 410 1 3 6' \
   '5000 5001 1 26 52' '250 255 83 2 4' '150 155 432 1 2' '30 100 4 1 2' '600000 601000 5'; do
-  dist/report_test $arguments > dist/audited.txt
-  dist/shift $arguments > dist/printed.txt
-  diff dist/audited.txt dist/printed.txt
+  expect_as_audited "$arguments"
 done
 
-# So does the report of a shift that misses 60 in a row, and its reason. Two of these always miss,
+# The audit counts each refill against the portions that it prints. These are the default, and then
+# the least, the widest and the greatest that can be set.
+for arguments in '500 510 1' '100 125 1 1 1' '50000 60000 1 1 1000' '80000 110000 1 1000 1000'; do
+  expect_as_audited "$arguments"
+done
+
+# A shift that misses 60 in a row is audited too, and so is its reason. Two of these always miss,
 # five mostly do, one stops in its third hour, and one in the last cycle of its first. The last two
 # are of the largest bag, and pack none and two.
 for arguments in '5 10 1 1 2' '10 12 1 1 2' '5000 5000 2 26 52' '250 255 3 2 4' '250 255 2364 2 4' \

@@ -206,12 +206,20 @@ static void check_totals(const Audit *audit) {
   EXPECT(audit->line.fed_mg == books->packed_mg + rejected_mg + in_ring_mg);
 }
 
+// The count is within the portions, and the weight bears it out, as a dumpling is 16.5 to 27.5 g.
+static void check_refill(Hopper hopper, Portions portions) {
+  int64_t count = hopper.dumplings;
+  EXPECT(portions.fewest <= count && count <= portions.most);
+  EXPECT(16500 * count <= hopper.weight_mg && hopper.weight_mg <= 27500 * count);
+}
+
 // A load's wait starts when its hopper is refilled, and a top-up doesn't start it again.
 static void follow_loads(const Ring *ring, Audit *audit) {
   for (int i = 0; i < HOPPERS; i++) {
     Hopper hopper = audit->line.hoppers[i];
     if (has(spy.opened, i) || (ring->true_mg[i] == 0 && !has(ring->jammed, i))) {
       EXPECT(hopper.weight_mg > 0);
+      check_refill(hopper, audit->portions);
       audit->waited_ms[i] = 0;
     } else if (has(spy.topped_up, i)) {
       EXPECT(hopper.weight_mg > ring->true_mg[i]);
@@ -226,8 +234,17 @@ static void follow_loads(const Ring *ring, Audit *audit) {
 
 Audit audit_new(Line line, dumplings_BagLimits limits) {
   Audit audit = {.line = line, .shift = {.limits = limits}, .books = {.limits = limits}};
+  audit.portions = line.portions;
   for (int i = 0; i < HOPPERS; i++) audit.waited_ms[i] = line.now_ms - line.hoppers[i].filled_at_ms;
   return audit;
+}
+
+Audit audit_start_shift(uint64_t seed, Portions portions, dumplings_BagLimits limits) {
+  Line line = line_new(seed, portions);
+  line_refill(&line);
+  EXPECT(line.portions.fewest == portions.fewest && line.portions.most == portions.most);
+  for (int i = 0; i < HOPPERS; i++) check_refill(line.hoppers[i], portions);
+  return audit_new(line, limits);
 }
 
 const char *audit_cycle(Audit *audit) {

@@ -7,10 +7,14 @@ typedef struct {
   Line line;
   Shift shift;  // The controller's totals.
   Shift books;  // What they should be, going by the gates that opened and the true weights.
+  Portions portions;
   int64_t waited_ms[HOPPERS];
 } Audit;
 
 Audit audit_new(Line line, dumplings_BagLimits limits);
+
+// Starts a shift on a new line, and checks how its hoppers are first filled.
+Audit audit_start_shift(uint64_t seed, Portions portions, dumplings_BagLimits limits);
 
 // Runs a cycle, and ends the test if it broke a rule. The line has to stop on the 60th miss in a
 // row, and at no other time. Returns NULL, or why it stopped.

@@ -23,9 +23,7 @@ static int run_through_stops(Audit *audit, int count) {
 
 static void test_whole_shifts(dumplings_BagLimits limits, Portions portions) {
   for (uint64_t seed = 1; seed <= 10; seed++) {
-    Line line = line_new(seed, portions);
-    line_refill(&line);
-    Audit audit = audit_new(line, limits);
+    Audit audit = audit_start_shift(seed, portions, limits);
     run_cycles(&audit, CYCLES);
     EXPECT(audit.shift.bags > CYCLES * 95 / 100);
   }
@@ -35,11 +33,24 @@ static void test_whole_shifts(dumplings_BagLimits limits, Portions portions) {
 static void test_a_whole_shift_that_keeps_stopping(int label_g, int max_g, uint64_t seed,
                                                    Portions portions) {
   dumplings_BagLimits limits = {.label_mg = label_g * 1000, .max_mg = max_g * 1000};
-  Line line = line_new(seed, portions);
-  line_refill(&line);
-  Audit audit = audit_new(line, limits);
+  Audit audit = audit_start_shift(seed, portions, limits);
   EXPECT(run_through_stops(&audit, CYCLES) > 0);
   EXPECT(audit.shift.missed_cycles > CYCLES / 2);
+}
+
+// The audit keeps each refill within the portions, and this sees that both ends are drawn. Any load
+// makes a bag, so nothing is topped up.
+static void test_refills_span_the_portions(Portions portions) {
+  Audit audit = audit_start_shift(1, portions, (dumplings_BagLimits){1000, INT32_MAX});
+  bool has_fewest = false, has_most = false;
+  for (int cycle = 0; cycle < 1000; cycle++) {
+    run_cycles(&audit, 1);
+    for (int i = 0; i < HOPPERS; i++) {
+      has_fewest |= audit.line.hoppers[i].dumplings == portions.fewest;
+      has_most |= audit.line.hoppers[i].dumplings == portions.most;
+    }
+  }
+  EXPECT(has_fewest && has_most && audit.shift.missed_cycles == 0);
 }
 
 static void set_load(Line *line, int index, int32_t weight_mg, int64_t waited_ms) {
@@ -517,6 +528,10 @@ int main(void) {
   test_a_pick_that_stops_stops_the_line(dumplings_OUT_OF_MEMORY, "the picker ran out of memory");
   test_a_pick_that_stops_stops_the_line(dumplings_OUT_OF_STACK, "the picker ran out of stack");
   test_a_pick_that_stops_stops_the_line(dumplings_PANICKED, NULL);
+  test_refills_span_the_portions((Portions){1, 1});
+  test_refills_span_the_portions((Portions){2, 5});
+  test_refills_span_the_portions((Portions){1, 100});
+  test_refills_span_the_portions((Portions){999, 1000});
   test_whole_shifts(usual_limits, three_to_six);
   test_whole_shifts((dumplings_BagLimits){.label_mg = 250000, .max_mg = 275000}, (Portions){2, 4});
   test_whole_shifts((dumplings_BagLimits){.label_mg = 5000000, .max_mg = 5025000},

@@ -21,6 +21,7 @@ void line_drop_dumpling(Line *line, int index) {
   Hopper *hopper = &line->hoppers[index];
   if (hopper->weight_mg == 0) hopper->filled_at_ms = line->now_ms;
   hopper->weight_mg += weight_mg;
+  hopper->dumplings++;
   line->fed_mg += weight_mg;
 }
 
@@ -54,6 +55,7 @@ void line_refill(Line *line) {
 int32_t line_open_gate(Line *line, int index, Destination destination) {
   int32_t weight_mg = line->hoppers[index].weight_mg;
   line->hoppers[index].weight_mg = 0;
+  line->hoppers[index].dumplings = 0;
   if (destination == INTO_BAG) line->bagged_mg += weight_mg;
   return weight_mg;
 }

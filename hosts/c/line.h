@@ -8,6 +8,7 @@ enum { HOPPERS = 14, CYCLE_MS = 1000, SCALE_STEP_MG = 100 };
 
 typedef struct {
   int32_t weight_mg;  // The true weight, which the controller only sees through the scale.
+  int32_t dumplings;  // How many are in it, which the controller can't see at all.
   int64_t filled_at_ms;
   int64_t jammed_until_ms;
 } Hopper;

@@ -29,9 +29,7 @@ int main(int argc, char **argv) {
   dumplings_BagLimits limits = {.label_mg = label_g * 1000, .max_mg = atoi(argv[2]) * 1000};
   Portions portions =
     argc > 4 ? (Portions){atoi(argv[4]), atoi(argv[5])} : default_portions(label_g);
-  Line line = line_new(strtoull(argv[3], NULL, 10), portions);
-  line_refill(&line);
-  Audit audit = audit_new(line, limits);
+  Audit audit = audit_start_shift(strtoull(argv[3], NULL, 10), portions, limits);
   const Shift *books = &audit.books;
 
   printf("Portions of %d to %d dumplings.\n", portions.fewest, portions.most);
