@@ -1,0 +1,37 @@
+#!/bin/sh
+set -eu
+# Tests that the default portions suit the bag. It runs in the package's folder, and builds in its
+# own, since the other scripts may be running too.
+
+out=dist/portions
+stet build --lib c dumplings.stet -o $out
+cc -O2 -Wall -Wextra -Werror -iquote $out -o $out/shift hosts/c/shift.c hosts/c/controller.c \
+  hosts/c/line.c $out/dumplings_try.c $out/libdumplings.a -pthread
+
+# Runs a shift that has to exit with this status, and leaves both its outputs in printed.txt.
+expect_status() {
+  status=0
+  $out/shift $2 > $out/printed.txt 2>&1 || status=$?
+  [ "$status" -eq "$1" ] || { echo "shift $2 exited with $status, and not $1" >&2; exit 1; }
+}
+
+expect_line() {
+  grep -q "^$1" $out/printed.txt || { echo "no line begins with: $1" >&2; exit 1; }
+}
+
+expect_status 0 '200 210'
+expect_line 'Packed 26993 bags'
+expect_line 'Rejected 2\.09 kg to get going again, and 1\.34 kg that had thawed'
+
+# These healthy lines finish.
+expect_status 0 '600 610 24'
+expect_line 'Packed 28771 bags'
+expect_status 0 '200 210 6'
+expect_line 'Packed 27537 bags'
+expect_status 0 '200 210 27'
+expect_line 'Packed 26828 bags'
+
+# With other portions, the first one's loads end up all alike.
+expect_status 1 '600 610 24 4 8'
+expect_line 'Packed 25951 bags'
+expect_line 'The line stopped with its gates shut: nothing fitted in 60 cycles in a row'
