@@ -35,3 +35,14 @@ expect_line 'Packed 26828 bags'
 expect_status 1 '600 610 24 4 8'
 expect_line 'Packed 25951 bags'
 expect_line 'The line stopped with its gates shut: nothing fitted in 60 cycles in a row'
+
+# Bags of any ordinary size, with 10 g to spare, finish their shift and reject under 0.2% of what
+# they pack. This tries each side of every 50 g, so that a step in the portions would show.
+for step in $(seq 200 50 1000); do
+  for label in $((step - 1)) $step; do
+    expect_status 0 "$label $((label + 10))"
+    awk '/^Packed/ { packed = $7 } /^Rejected/ { rejected = $2 + $9 }
+      END { exit !(500 * rejected < packed) }' $out/printed.txt ||
+      { echo "bags of $label g waste too much: $(tail -n 1 $out/printed.txt)" >&2; exit 1; }
+  done
+done

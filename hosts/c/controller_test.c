@@ -38,6 +38,16 @@ static void test_a_whole_shift_that_keeps_stopping(int label_g, int max_g, uint6
   EXPECT(audit.shift.missed_cycles > CYCLES / 2);
 }
 
+// The most is the label's nearest hundred grams, with halves going up, and at least 2.
+static void test_the_default_portions_of_every_label(void) {
+  for (int32_t label_g = 1; label_g <= INT32_MAX / 1000; label_g++) {
+    Portions portions = default_portions(label_g);
+    int32_t over_g = label_g - 100 * portions.most;
+    EXPECT(label_g < 150 ? portions.most == 2 : -50 <= over_g && over_g < 50);
+    EXPECT(portions.most == 2 * portions.fewest || portions.most == 2 * portions.fewest + 1);
+  }
+}
+
 // The audit keeps each refill within the portions, and this sees that both ends are drawn. Any load
 // makes a bag, so nothing is topped up.
 static void test_refills_span_the_portions(Portions portions) {
@@ -528,6 +538,7 @@ int main(void) {
   test_a_pick_that_stops_stops_the_line(dumplings_OUT_OF_MEMORY, "the picker ran out of memory");
   test_a_pick_that_stops_stops_the_line(dumplings_OUT_OF_STACK, "the picker ran out of stack");
   test_a_pick_that_stops_stops_the_line(dumplings_PANICKED, NULL);
+  test_the_default_portions_of_every_label();
   test_refills_span_the_portions((Portions){1, 1});
   test_refills_span_the_portions((Portions){2, 5});
   test_refills_span_the_portions((Portions){1, 100});
