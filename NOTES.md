@@ -47,6 +47,8 @@ None.
 - The advice first refuses what a pick refuses, and then bad samples: none, over 16, or any that
   isn't above zero. After that, if a bag already fits, it says so and names no hopper.
 - Advice takes under a second for any ring of up to 32 hoppers.
+- The limit of 1000 dumplings is only on portions that are set. The default goes past it for labels
+  from 100,050 g.
 - The simulated scales round down to 0.1 g, so a bag is never lighter than its readings.
 - On misses 1 to 59 in a row, the controller asks for advice, with nine samples from 20 to 24 g in
   steps of 0.5 g. A load that will have waited over two minutes by the next cycle is neither named

@@ -175,15 +175,16 @@ the occasional jam. It runs an eight-hour shift, and reports how much food that 
 The arguments are the label weight and the maximum, in grams, a seed, and the portions. Without them
 it packs bags of 500 to 510 g, and the report ends:
 
-    Packed 28710 bags of 500 g, 14370.7 kg in all.
-    Gave away 15.69 kg, which is 0.55 g a bag or 0.11%. The scales expected 8.46 kg.
-    Nothing fitted in 90 cycles.
-    Topped up 85 times on advice, and a bag followed 49 times.
-    Rejected 0.20 kg to get going again, and 2.26 kg that had thawed.
+    Packed 28770 bags of 500 g, 14398.9 kg in all.
+    Gave away 13.94 kg, which is 0.48 g a bag or 0.10%. The scales expected 4.82 kg.
+    Nothing fitted in 30 cycles.
+    Topped up 29 times on advice, and a bag followed 13 times.
+    Rejected 0.00 kg to get going again, and 1.04 kg that had thawed.
 
 The portions are the fewest and the most dumplings that the feeder drops into an empty hopper. Give
-both or neither, as whole numbers with 1 <= FEWEST <= MOST <= 1000. The report's first line shows
-them, as in `Portions of 2 to 5 dumplings.`
+both or neither, as whole numbers with 1 <= FEWEST <= MOST <= 1000. By default the most is the label
+in hundreds of grams, rounded to the nearest with halves going up, and at least 2. The fewest is half
+of that, rounded down. The report's first line shows them, as in `Portions of 2 to 5 dumplings.`
 
 The maximum is a limit on the readings. The scales round down to 0.1 g, so a bag may really weigh up
 to 0.1 g more for each hopper opened.
@@ -193,11 +194,14 @@ Only if no top-up helps does it recover blindly, by topping up the lightest hopp
 miss by rejecting the oldest load. The report counts the advised top-ups, and those whose very next
 cycle packed a bag.
 
-If nothing fits in 60 cycles in a row, which is a minute, the settings are wrong or the machine
-needs attention. The line stops, prints the report so far, and then gives the reason on standard
-error. For `dist/shift 10 12`, that's:
+If nothing fits in 60 cycles in a row, which is a minute, the line stops, prints the report so far,
+and then gives the reason on standard error. For `dist/shift 10 12`, that's:
 
     The line stopped with its gates shut: nothing fitted in 60 cycles in a row, with 14 of 14 hoppers in service
+
+The settings may be wrong, or the machine may need attention. Loads that are all alike can also cause
+this stop, as when any three are too light and any four too heavy, and then other portions may help.
+`dist/shift 600 610 24 4 8` stops that way, but finishes with portions of 3 to 6.
 
 It exits with 1 if the line stops or the report can't be written, and with 2 for bad arguments.
 
@@ -248,7 +252,7 @@ The claims are on `pick`, `pick_emptying` and `advise` in dumplings.stet, their 
 rules.stet, and the lemmas are in proofs/.
 
 ## What's only tested
-Everything in C is only tested, by test/hosts.sh, test/controller.sh and test/blind.sh.
+Everything in C is only tested, by the scripts in test/.
 - **The library, from C:** passing values in and out, the examples above, the memory that the
   largest search asks for, with and without a hopper to empty, the same for the hardest advice, and
   that advice for 32 hoppers takes under a second.
@@ -270,6 +274,8 @@ Everything in C is only tested, by test/hosts.sh, test/controller.sh and test/bl
   - the line stops on the 60th miss in a row and no sooner, says why, and adds no more food
   - loads are rejected as thawed after two minutes, and no sooner
   - a jammed or empty hopper stays shut, and all the food is accounted for, even after a stop
+- **The default portions** follow the rule above for every label. On 34 labels from 199 to 1000 g,
+  with 10 g to spare and the first seed, the shift finishes and rejects under 0.2% of what it packs.
 - **Blind recovery.** The controller's tests run a second time with the advice always saying that no
   top-up helps. Eight more reports are audited that way, and five are compared with what the line
   printed before it had advice.

@@ -59,6 +59,7 @@ compile -o dist/shift hosts/c/shift.c hosts/c/controller.c hosts/c/line.c
 dist/shift > dist/report.txt
 grep -q '^Gave away .* g a bag' dist/report.txt
 dist/shift 500 510 1 | cmp - dist/report.txt
+dist/shift 500 510 1 2 5 | cmp - dist/report.txt
 
 # These shifts run to their end, and print exactly the reports that are kept in test/reports.
 for arguments in '500 510 1 3 6' '1000 1020 7 6 12' '1000 1020 1 6 12' '400 410 1 3 6'; do
@@ -78,7 +79,7 @@ expect_as_audited() {
 # two that often miss, two that mostly do (up to 59 times in a row), and one with much giveaway.
 # The last rejects more milligrams than fit in an int32_t, both as thawed and to get going again.
 for arguments in '500 510 1 3 6' '1000 1020 7 6 12' '1000 1020 1 6 12' '400 410 1 3 6' \
-  '5000 5001 1 26 52' '250 255 83 2 4' '150 155 432 1 2' '30 100 4 1 2' '600000 601000 5'; do
+  '5000 5001 1 26 52' '250 255 83 2 4' '150 155 432 1 2' '30 100 4 1 2' '800000 801000 2'; do
   expect_as_audited "$arguments"
 done
 
@@ -93,7 +94,7 @@ done
 # are of the largest bag, and pack none and two.
 for arguments in '5 10 1 1 2' '10 12 1 1 2' '5000 5000 2 26 52' '250 255 3 2 4' '250 255 2364 2 4' \
   '500 500 15 3 6' '150 155 25 1 2' '250 255 19 2 4' '500 500 435 3 6' \
-  '2147483 2147483 5' '2147483 2147483 11040'; do
+  '2147483 2147483 5' '2147483 2147483 1639'; do
   expect_misses_to_stop $arguments
   dist/report_test $arguments > dist/audited.txt 2> dist/audited_stop.txt ||
     { cat dist/audited_stop.txt >&2; exit 1; }

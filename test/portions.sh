@@ -19,6 +19,28 @@ expect_line() {
   grep -q "^$1" $out/printed.txt || { echo "no line begins with: $1" >&2; exit 1; }
 }
 
+# The report for each of the labels begins with these portions.
+expect_portions() {
+  for label in $2; do
+    first=$($out/shift $label $label 2>&1 | sed -n 1p)
+    [ "$first" = "Portions of $1 dumplings." ] || { echo "for $label g: $first" >&2; exit 1; }
+  done
+}
+
+expect_portions '1 to 2' '1 200 249'
+expect_portions '1 to 3' '250 349'
+expect_portions '2 to 4' '350 449'
+expect_portions '2 to 5' '450 500'
+expect_portions '3 to 6' 600
+expect_portions '5 to 10' 1000
+expect_portions '10737 to 21475' 2147483
+
+expect_status 0 ''
+expect_line 'Portions of 2 to 5 dumplings\.'
+expect_line 'Packed 28770 bags'
+expect_line 'Gave away 13\.94 kg'
+expect_line 'Nothing fitted in 30 cycles'
+
 expect_status 0 '200 210'
 expect_line 'Packed 26993 bags'
 expect_line 'Rejected 2\.09 kg to get going again, and 1\.34 kg that had thawed'

@@ -102,8 +102,9 @@ static const char *recover(Line *line, Shift *shift, const dumplings_Hopper ring
   return NULL;
 }
 
-// The settings are wrong or the machine needs attention, and more recovery would only waste food.
-// Returns the reason to stop. If the line is started again, it gets a whole new run of misses.
+// The settings are wrong, the loads are all alike or the machine needs attention, and more recovery
+// would waste food. Returns the reason to stop. If the line is started again, it gets a whole new run
+// of misses.
 static const char *give_up(Shift *shift, const dumplings_Hopper ring[HOPPERS]) {
   shift->misses_in_a_row = 0;
 

@@ -26,8 +26,9 @@ void line_drop_dumpling(Line *line, int index) {
 }
 
 Portions default_portions(int32_t label_g) {
-  int32_t fewest = 1 + label_g / 200;
-  return (Portions){.fewest = fewest, .most = 2 * fewest};
+  int32_t most = (label_g + 50) / 100;
+  if (most < 2) most = 2;
+  return (Portions){.fewest = most / 2, .most = most};
 }
 
 Line line_new(uint64_t seed, Portions portions) {
