@@ -45,3 +45,26 @@ grep -q '^Nothing fitted in 2830 cycles' $out/printed.txt
 # This one's worst hour wastes 4.9%.
 expect_status 0 '250 255 1'
 grep -q '^Packed 17435 bags' $out/printed.txt
+
+# Any shift has to stop just where its audit does, with the same report and reason.
+cc $flags -Dline_open_gate=spy_open_gate -Dline_drop_dumpling=spy_drop_dumpling \
+  -Ddumplings_try_pick=spy_try_pick -Ddumplings_try_advise=spy_try_advise \
+  -c -o $out/spied_controller.o hosts/c/controller.c
+cc $flags -o $out/report_test hosts/c/report_test.c $out/spied_controller.o hosts/c/spy.c \
+  hosts/c/audit.c hosts/c/line.c $out/dumplings_try.c $out/libdumplings.a -pthread
+
+expect_as_audited() {
+  $out/report_test $1 > $out/audited.txt 2> $out/audited_stop.txt ||
+    { cat $out/audited_stop.txt >&2; exit 1; }
+  if [ -s $out/audited_stop.txt ]; then expect_status 1 "$1"; else expect_status 0 "$1"; fi
+  diff $out/audited.txt $out/printed.txt
+  diff $out/audited_stop.txt $out/stopped.txt
+}
+
+# The first two settings waste about a twentieth, so their shifts end in many different hours. The
+# others waste far more.
+for seed in 1 2 3 4 5 6; do
+  for arguments in "250 255 $seed" "150 157 $seed" "20 30 $seed" "5000 5000 $seed 26 52"; do
+    expect_as_audited "$arguments"
+  done
+done

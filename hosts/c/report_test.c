@@ -8,19 +8,30 @@
 #include "expect.h"
 
 typedef struct {
-  long long bags, misses, giveaway_mg;
+  long long bags, misses, giveaway_mg, packed_mg, rejected_mg;
 } Tally;
 
 static double grams(int64_t mg) { return (double)mg / 1000; }
 static double kilograms(int64_t mg) { return (double)mg / 1000000; }
 
-static void count_cycle(Tally *tally, int64_t bag_mg, int32_t label_mg) {
+static void count_cycle(Tally *tally, int64_t bag_mg, int64_t rejected_mg, int32_t label_mg) {
+  tally->packed_mg += bag_mg;
+  tally->rejected_mg += rejected_mg;
   if (bag_mg == 0) {
     tally->misses++;
   } else {
     tally->bags++;
     tally->giveaway_mg += bag_mg - label_mg;
   }
+}
+
+// Returns NULL, or the reason that the line has to give for stopping after this hour.
+static const char *judge_hour(int number, Tally hour) {
+  if (20 * hour.rejected_mg <= hour.packed_mg) return NULL;
+  static char reason[100];
+  snprintf(reason, sizeof reason, "in hour %d it rejected %.1f kg to pack %.1f kg", number,
+           kilograms(hour.rejected_mg), kilograms(hour.packed_mg));
+  return reason;
 }
 
 int main(int argc, char **argv) {
@@ -37,13 +48,17 @@ int main(int argc, char **argv) {
   Tally hour = {0}, all = {0};
   const char *problem = NULL;
   for (int cycle = 1; cycle <= cycles && problem == NULL; cycle++) {
-    int64_t packed_before_mg = books->packed_mg;
+    Shift before = *books;
     problem = audit_cycle(&audit);
-    count_cycle(&hour, books->packed_mg - packed_before_mg, limits.label_mg);
-    count_cycle(&all, books->packed_mg - packed_before_mg, limits.label_mg);
+    int64_t bag_mg = books->packed_mg - before.packed_mg;
+    int64_t rejected_mg =
+      (books->thawed_mg - before.thawed_mg) + (books->cleared_mg - before.cleared_mg);
+    count_cycle(&hour, bag_mg, rejected_mg, limits.label_mg);
+    count_cycle(&all, bag_mg, rejected_mg, limits.label_mg);
     if (cycle % 3600 == 0 && problem == NULL) {
       printf("%4d %6lld %7lld %10.0f g\n", cycle / 3600, hour.bags, hour.misses,
              grams(hour.giveaway_mg));
+      problem = judge_hour(cycle / 3600, hour);
       hour = (Tally){0};
     }
   }
