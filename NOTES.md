@@ -27,6 +27,8 @@ None.
     bag with that load would have given away less. Rules 1 to 6 hold for it too, with rules 3 to 5
     going by just the combinations that hold that load, and a refusal coming before rule 5.
 15. Every refill is within the portions that the report shows.
+16. The line never goes on after an hour that rejected over a twentieth of what it packed, and never
+    stops for waste otherwise.
 
 ## Other rules
 - The allowed weights are one range, from the label weight to the maximum, with both ends allowed.
@@ -70,7 +72,10 @@ None.
 - If the controller is run again after that stop, the run of misses starts from zero, and the
   shift's totals carry on.
 - A cycle that stops the line takes no simulated time. Its hour gets no row in the report, even if
-  it was the hour's last cycle, but the totals include it.
+  it was the hour's last cycle, but the totals include it. Nor is that hour judged for waste, so the
+  cycle's own reason stands.
+- An hour's waste is compared to the milligram, and exactly a twentieth goes on. Earlier hours don't
+  count, and a thawed load counts in the hour when it's rejected.
 - A load has waited since its first dumpling fell, so a top-up doesn't make it fresh.
 - The controller rejects a load that has waited over two minutes, once its hopper is in service.
   It does so before the pick, and so even in a cycle that then stops the line.

@@ -203,6 +203,12 @@ The settings may be wrong, or the machine may need attention. Loads that are all
 this stop, as when any three are too light and any four too heavy, and then other portions may help.
 `dist/shift 600 610 24 4 8` stops that way, but finishes with portions of 3 to 6.
 
+The line also stops at the end of any hour, even the eighth, that rejected over a twentieth of what
+it packed. That goes by true weights, and thawed food counts as rejected. The hour gets its row, and
+then come the totals and the reason. For `dist/shift 20 30`, that's:
+
+    The line stopped with its gates shut: in hour 1 it rejected 79.4 kg to pack 15.9 kg
+
 It exits with 1 if the line stops or the report can't be written, and with 2 for bad arguments.
 
 ## What's proved
@@ -279,12 +285,17 @@ Everything in C is only tested, by the scripts in test/.
 - **Blind recovery.** The controller's tests run a second time with the advice always saying that no
   top-up helps. Eight more reports are audited that way, and five are compared with what the line
   printed before it had advice.
+- **The stop for waste.** An hour goes on at exactly a twentieth, and stops if it packed 1 mg less.
+  In 24 shifts near or over that limit, the line stops just where the audit does, for the same reason.
 - **Other stops.** After bad limits, any other refusal but that nothing fits, or a pick that runs
   out of memory, the line stops and says why, and nothing is packed or topped up. So it does
   after advice that doesn't return, or gives any answer but a hopper or that no top-up helps.
-- **The report.** Each figure is compared with the audit's for nine whole shifts, eleven that stop
+- **The report.** Each figure is compared with the audit's for 13 whole shifts, 12 that stop
   for misses and one that runs out of memory. The lines shown above are compared too. A report that
   can't be written is a failure.
+
+Seven of those shifts, and three of the blind ones, run with the stop for waste turned off, so that
+recovery and the stop for misses are checked in their later hours.
 
 The times above are only measured. dumplings.tests also compares both kinds of pick with a model that
 tries every combination, and the advice with one that asks for a pick after each possible top-up.

@@ -11,9 +11,14 @@ flags="-O2 -Wall -Wextra -Werror -iquote $out -DIS_BLIND=true"
 cc $flags -Dline_open_gate=spy_open_gate -Dline_drop_dumpling=spy_drop_dumpling \
   -Ddumplings_try_pick=spy_try_pick -Ddumplings_try_advise=spy_try_advise \
   -c -o $out/spied_controller.o hosts/c/controller.c
+
+compile() {
+  cc $flags "$@" $out/spied_controller.o hosts/c/spy.c hosts/c/audit.c hosts/c/line.c \
+    $out/dumplings_try.c $out/libdumplings.a -pthread
+}
+
 for program in controller_test report_test shift; do
-  cc $flags -o $out/$program hosts/c/$program.c $out/spied_controller.o hosts/c/spy.c \
-    hosts/c/audit.c hosts/c/line.c $out/dumplings_try.c $out/libdumplings.a -pthread
+  compile -o $out/$program hosts/c/$program.c
 done
 
 $out/controller_test
@@ -46,12 +51,22 @@ expect_as_audited() {
   cat $out/audited.txt $out/audited_stop.txt | diff - $out/printed.txt
 }
 
-# Two of these often miss, and two mostly do (up to 59 times in a row).
-for arguments in '400 410 1 3 6' '5000 5001 1 26 52' '500 500 15 3 6' '150 155 25 1 2'; do
-  expect_as_audited 0 "$arguments"
-done
+# These often miss.
+expect_as_audited 0 '400 410 1 3 6'
+expect_as_audited 0 '5000 5001 1 26 52'
 
-# Two of these mostly miss, one stops in its third hour, and one in the last cycle of its second.
-for arguments in '5000 5000 2 26 52' '250 255 3 2 4' '1000 1020 1 6 12' '250 255 2364 2 4'; do
+# Two of these mostly miss, and one stops in its third hour.
+for arguments in '5000 5000 2 26 52' '250 255 3 2 4' '1000 1020 1 6 12'; do
   expect_as_audited 1 "$arguments"
 done
+
+# The rest would soon stop for waste, so that stop is turned off to reach their later hours.
+compile -o $out/shift -Dcheck_waste=ignore_waste hosts/c/shift.c
+compile -o $out/report_test -DIGNORES_WASTE=true hosts/c/report_test.c
+
+# These mostly miss, up to 59 times in a row.
+expect_as_audited 0 '500 500 15 3 6'
+expect_as_audited 0 '150 155 25 1 2'
+
+# This one stops for misses in the last cycle of its second hour.
+expect_as_audited 1 '250 255 2364 2 4'

@@ -15,8 +15,8 @@ stopped_for_misses='The line stopped with its gates shut: nothing fitted in 60 c
 # Runs a shift that has to stop, and leaves its outputs in dist/printed.txt and dist/stopped.txt.
 expect_misses_to_stop() {
   status=0
-  dist/shift "$@" > dist/printed.txt 2> dist/stopped.txt || status=$?
-  [ "$status" -eq 1 ] || { echo "shift $* exited with $status, and not 1" >&2; exit 1; }
+  "$@" > dist/printed.txt 2> dist/stopped.txt || status=$?
+  [ "$status" -eq 1 ] || { echo "$* exited with $status, and not 1" >&2; exit 1; }
   grep -q "^$stopped_for_misses" dist/stopped.txt
 }
 
@@ -69,37 +69,56 @@ done
 
 compile -o dist/report_test hosts/c/report_test.c $audited_line
 
+# The pair in dist/lax never stop for waste, and so reach the later hours of a wasteful shift.
+mkdir -p dist/lax
+compile -o dist/lax/shift -Dcheck_waste=ignore_waste hosts/c/shift.c $audited_line
+compile -o dist/lax/report_test -DIGNORES_WASTE=true hosts/c/report_test.c $audited_line
+
+# These take the folder that has the pair of programs, and the shift's arguments.
 expect_as_audited() {
-  dist/report_test $1 > dist/audited.txt
-  dist/shift $1 > dist/printed.txt
+  $1/report_test $2 > dist/audited.txt
+  $1/shift $2 > dist/printed.txt
   diff dist/audited.txt dist/printed.txt
 }
 
+expect_stop_as_audited() {
+  expect_misses_to_stop $1/shift $2
+  $1/report_test $2 > dist/audited.txt 2> dist/audited_stop.txt ||
+    { cat dist/audited_stop.txt >&2; exit 1; }
+  diff dist/audited.txt dist/printed.txt
+  diff dist/audited_stop.txt dist/stopped.txt
+}
+
 # Every figure in the report agrees with an audit of the same shift. After three ordinary shifts come
-# two that often miss, two that mostly do (up to 59 times in a row), and one with much giveaway.
-# The last rejects more milligrams than fit in an int32_t, both as thawed and to get going again.
+# two that often miss. The last rejects more milligrams than fit in an int32_t, both as thawed and to
+# get going again.
 for arguments in '500 510 1 3 6' '1000 1020 7 6 12' '1000 1020 1 6 12' '400 410 1 3 6' \
-  '5000 5001 1 26 52' '250 255 83 2 4' '150 155 432 1 2' '30 100 4 1 2' '800000 801000 2'; do
-  expect_as_audited "$arguments"
+  '5000 5001 1 26 52' '800000 801000 2'; do
+  expect_as_audited dist "$arguments"
+done
+
+# Two of these mostly miss (up to 59 times in a row), and one has much giveaway.
+for arguments in '250 255 83 2 4' '150 155 432 1 2' '30 100 4 1 2'; do
+  expect_as_audited dist/lax "$arguments"
 done
 
 # The audit counts each refill against the portions that it prints. These are the default, and then
 # the least, the widest and the greatest that can be set.
 for arguments in '500 510 1' '100 125 1 1 1' '50000 60000 1 1 1000' '80000 110000 1 1000 1000'; do
-  expect_as_audited "$arguments"
+  expect_as_audited dist "$arguments"
 done
 
-# A shift that misses 60 in a row is audited too, and so is its reason. Two of these always miss,
-# five mostly do, one stops in its third hour, and one in the last cycle of its first. The last two
-# are of the largest bag, and pack none and two.
-for arguments in '5 10 1 1 2' '10 12 1 1 2' '5000 5000 2 26 52' '250 255 3 2 4' '250 255 2364 2 4' \
-  '500 500 15 3 6' '150 155 25 1 2' '250 255 19 2 4' '500 500 435 3 6' \
-  '2147483 2147483 5' '2147483 2147483 1639'; do
-  expect_misses_to_stop $arguments
-  dist/report_test $arguments > dist/audited.txt 2> dist/audited_stop.txt ||
-    { cat dist/audited_stop.txt >&2; exit 1; }
-  diff dist/audited.txt dist/printed.txt
-  diff dist/audited_stop.txt dist/stopped.txt
+# A shift that misses 60 in a row is audited too, and so is its reason. Two of these always miss, and
+# three mostly do, of which one stops in the last cycle of its first hour. The next stops in its
+# eighth. The last two are of the largest bag, and pack none and two.
+for arguments in '5 10 1 1 2' '10 12 1 1 2' '250 255 2364 2 4' '500 500 15 3 6' '500 500 435 3 6' \
+  '600 610 24 4 8' '2147483 2147483 5' '2147483 2147483 1639'; do
+  expect_stop_as_audited dist "$arguments"
+done
+
+# These mostly miss for over an hour first, and the last stops in its third.
+for arguments in '5000 5000 2 26 52' '250 255 3 2 4' '150 155 25 1 2' '250 255 19 2 4'; do
+  expect_stop_as_audited dist/lax "$arguments"
 done
 
 # README.md shows how the usual report ends.
@@ -135,7 +154,7 @@ dist/starved_shift 2>&1 | tail -n 1 | cmp - dist/stopped.txt
 dist/shift 10 12 2>&1 | tail -n 1 | grep -q "^$stopped_for_misses"
 
 # No dumpling is as light as this bag, so the line stops after a minute.
-expect_misses_to_stop 10 12
+expect_misses_to_stop dist/shift 10 12
 diff - dist/printed.txt <<END
 Portions of 1 to 2 dumplings.
 Hour   Bags  Missed   Given away
@@ -146,18 +165,18 @@ Topped up 0 times on advice, and a bag followed 0 times.
 Rejected 1.03 kg to get going again, and 0.00 kg that had thawed.
 END
 echo "$stopped_for_misses, with 14 of 14 hoppers in service" | diff - dist/stopped.txt
-sed -n '/^    The line stopped /s/^    //p' README.md | diff - dist/stopped.txt
+sed -n '/^    The line stopped .*nothing fitted/s/^    //p' README.md | diff - dist/stopped.txt
 
 # This bag can be made, but not in the first minute, even with advice.
-expect_misses_to_stop 200 200 1 2 4
+expect_misses_to_stop dist/shift 200 200 1 2 4
 grep -q '^Packed 0 bags of 200 g' dist/printed.txt
 grep -qx 'Nothing fitted in 60 cycles\.' dist/printed.txt
 grep -qx 'Topped up 5 times on advice, and a bag followed 0 times\.' dist/printed.txt
 grep -q '^Rejected 1\.60 kg to get going again' dist/printed.txt
 echo "$stopped_for_misses, with 14 of 14 hoppers in service" | diff - dist/stopped.txt
 
-# This shift keeps going until its third hour.
-expect_misses_to_stop 250 255 19 2 4
+# But for its waste, this shift keeps going until its third hour.
+expect_misses_to_stop dist/lax/shift 250 255 19 2 4
 [ "$(awk '/^ / { printf "%s,", $1 }' dist/printed.txt)" = 1,2, ]
 grep -q '^Packed 2829 bags of 250 g' dist/printed.txt
 grep -qx 'Nothing fitted in 6217 cycles\.' dist/printed.txt

@@ -26,6 +26,7 @@ expect_stop() {
 
 expect_stop '20 30' 1 'in hour 1 it rejected 79.4 kg to pack 15.9 kg'
 grep -q '^Packed 718 bags' $out/printed.txt
+sed -n '/^    The line stopped .*in hour/s/^    //p' README.md | diff - $out/stopped.txt
 
 # This shift's waste as a whole is under a twentieth.
 expect_stop '250 255 83' 4 'in hour 4 it rejected 23.0 kg to pack 390.3 kg'

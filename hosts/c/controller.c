@@ -155,3 +155,16 @@ const char *run_cycle(Line *line, Shift *shift) {
   line_wait_for_next_cycle(line);
   return NULL;
 }
+
+static int64_t rejected_mg(const Shift *shift) { return shift->thawed_mg + shift->cleared_mg; }
+
+const char *check_waste(int hour, const Shift *before, Shift *shift) {
+  int64_t wasted_mg = rejected_mg(shift) - rejected_mg(before);
+  int64_t packed_mg = shift->packed_mg - before->packed_mg;
+  if (wasted_mg * PACKED_PER_REJECTED <= packed_mg) return NULL;
+
+  snprintf(shift->stop_reason, sizeof shift->stop_reason,
+           "in hour %d it rejected %.1f kg to pack %.1f kg", hour, wasted_mg / 1e6,
+           packed_mg / 1e6);
+  return shift->stop_reason;
+}

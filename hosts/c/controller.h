@@ -5,6 +5,9 @@
 
 enum { THAWED_AFTER_MS = 120000, MISSES_BEFORE_REJECTING = 3, MISSES_BEFORE_STOPPING = 60 };
 
+// An hour has to pack at least this many times what it rejects.
+enum { PACKED_PER_REJECTED = 20 };
+
 typedef struct {
   dumplings_BagLimits limits;
   int64_t bags;
@@ -17,8 +20,12 @@ typedef struct {
   bool was_just_advised;       // Whether the last cycle topped up on advice.
   int64_t thawed_mg;           // Rejected because it had waited too long.
   int64_t cleared_mg;          // Rejected to get the line going again.
-  char stop_reason[96];        // Holds run_cycle's answer when misses stop the line.
+  char stop_reason[96];        // Holds the reason when misses or waste stop the line.
 } Shift;
 
 // Reads the scales, and fills a bag if one fits. Returns NULL, or why the line has to stop.
 const char *run_cycle(Line *line, Shift *shift);
+
+// Judges the hour that has just ended, which began with the totals in `before`. Returns NULL, or
+// why the line has to stop.
+const char *check_waste(int hour, const Shift *before, Shift *shift);

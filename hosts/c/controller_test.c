@@ -494,6 +494,22 @@ static void test_a_bag_after_a_stop_did_not_follow_the_advice(void) {
   EXPECT(audit.shift.advised_top_ups == 1 && audit.shift.bags_after_advice == 0);
 }
 
+// Earlier hours don't count, whether they were thrifty or wasteful.
+static void test_an_hour_may_waste_a_twentieth_and_no_more(int64_t thawed_mg, int64_t cleared_mg) {
+  const int64_t much_mg = INT64_C(1) << 50;
+  const Shift earlier[] = {
+    {.packed_mg = 0}, {.packed_mg = much_mg}, {.thawed_mg = much_mg}, {.cleared_mg = much_mg}};
+  for (size_t i = 0; i < sizeof earlier / sizeof *earlier; i++) {
+    for (int spare_mg = -21; spare_mg <= 21; spare_mg++) {
+      Shift shift = earlier[i];
+      shift.thawed_mg += thawed_mg;
+      shift.cleared_mg += cleared_mg;
+      shift.packed_mg += 20 * (thawed_mg + cleared_mg) + spare_mg;
+      EXPECT((check_waste(2, &earlier[i], &shift) != NULL) == (spare_mg < 0));
+    }
+  }
+}
+
 static void test_advice(void) {
   test_a_load_that_will_last_another_cycle_is_topped_up_on_advice();
   test_a_load_that_is_about_to_thaw_is_left_out_of_the_advice(119001);
@@ -538,6 +554,9 @@ int main(void) {
   test_a_pick_that_stops_stops_the_line(dumplings_OUT_OF_MEMORY, "the picker ran out of memory");
   test_a_pick_that_stops_stops_the_line(dumplings_OUT_OF_STACK, "the picker ran out of stack");
   test_a_pick_that_stops_stops_the_line(dumplings_PANICKED, NULL);
+  test_an_hour_may_waste_a_twentieth_and_no_more(1000001, 0);
+  test_an_hour_may_waste_a_twentieth_and_no_more(0, 1000001);
+  test_an_hour_may_waste_a_twentieth_and_no_more(INT64_C(3) << 31, INT64_C(5) << 31);
   test_the_default_portions_of_every_label();
   test_refills_span_the_portions((Portions){1, 1});
   test_refills_span_the_portions((Portions){2, 5});

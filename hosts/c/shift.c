@@ -79,6 +79,8 @@ int main(int argc, char **argv) {
       if (problem != NULL) return end_shift(&shift, problem);
     }
     print_hour(hour, &before, &shift);
+    const char *problem = check_waste(hour, &before, &shift);
+    if (problem != NULL) return end_shift(&shift, problem);
   }
   return end_shift(&shift, NULL);
 }

@@ -11,6 +11,13 @@ Spy spy;
 Fault fault = {.picks_left = PICKS_LEFT, .status = dumplings_OUT_OF_MEMORY};
 AdviceFault advice_fault;
 
+const char *ignore_waste(int hour, const Shift *before, Shift *shift) {
+  (void)hour;
+  (void)before;
+  (void)shift;
+  return NULL;
+}
+
 static void record(uint64_t *hoppers, int index) {
   EXPECT(0 <= index && index < HOPPERS);
   if (*hoppers >> index & 1) spy.has_repeated = true;

@@ -1,12 +1,18 @@
 // Records what the controller does to the line, and can make its pick or its advice stop. The
 // tests' copy of controller.c is built to call these functions, and each passes the call on.
 #pragma once
-#include "dumplings.h"
-#include "line.h"
+#include "controller.h"
 
 // test/blind.sh sets this, and the controller is then always told that no top-up helps.
 #ifndef IS_BLIND
 #define IS_BLIND false
+#endif
+
+// Shifts that mostly miss soon stop for waste. So that their later hours are checked too, the
+// scripts build a copy of shift.c that calls `ignore_waste` in place of `check_waste`, and set this
+// for its audit.
+#ifndef IGNORES_WASTE
+#define IGNORES_WASTE false
 #endif
 
 typedef struct {
@@ -36,6 +42,7 @@ extern Spy spy;
 extern Fault fault;
 extern AdviceFault advice_fault;
 
+const char *ignore_waste(int hour, const Shift *before, Shift *shift);
 int32_t spy_open_gate(Line *line, int index, Destination destination);
 void spy_drop_dumpling(Line *line, int index);
 dumplings_TryStatus spy_try_pick(dumplings_Heap *heap, dumplings_HopperSlice ring,
