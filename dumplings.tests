@@ -326,6 +326,21 @@ test "no hopper is named if a bag already fits" {
   expect advice_for(ring_of([250, each(250, 260)])) fails :already_fits
 }
 
+const real_samples: List<i32> = [20_000, 22_000, 24_000]
+
+test "a bag that needs a hopper out of service doesn't fit until that hopper is back" {
+  var ring = ring_in_grams([(250, 1), (250, 9), (229, 2)])
+  ring[1].is_in_service = false
+  expect advise(ring, usual_limits, real_samples) == TopUp { hopper: 2, score: 2 }
+  ring[1].is_in_service = true
+  expect advise(ring, usual_limits, real_samples) fails :already_fits
+}
+
+test "a sample counts if it makes exactly the label or the maximum, and not a milligram beyond" {
+  samples: List<i32> = [19_999, 20_000, 30_000, 30_001]
+  expect advise([load(480_000)], usual_limits, samples) == TopUp { hopper: 0, score: 2 }
+}
+
 test "bad samples are refused, even if a bag already fits" {
   ring = ring_of([250, 250])
   expect advice_for(ring, []) fails :bad_samples
@@ -352,6 +367,27 @@ test "the largest readings and samples don't overflow" {
   ring = ring_of([most - 1, i32.min_value(), most - 2, 2])
   expect advise(ring[..3], between(most, most), [most, 2, 3]) == TopUp { hopper: 2, score: 1 }
   expect advise(ring, between(1, 1), [most]) fails :nothing_helps
+}
+
+test "hoppers that are out of service count toward the limit of 40, in all three calls" {
+  ring = ring_of([250_000, 250_000]) + List.filled(39, jammed(250_000))
+  expect pick(ring, usual_limits) fails :too_many_hoppers
+  expect pick_emptying(ring, usual_limits, 0) fails :too_many_hoppers
+  expect advise(ring, usual_limits, [22_000]) fails :too_many_hoppers
+
+  expect pick(ring[..40], usual_limits) == Bag { gates: 0b11, excess_mg: 0 }
+  expect pick_emptying(ring[..40], usual_limits, 0) == Bag { gates: 0b11, excess_mg: 0 }
+  expect advise(ring[..40], usual_limits, [22_000]) fails :already_fits
+}
+
+test "the longest waits keep their order, in all three calls" {
+  waits: List<u32> = [0, 2_147_483_647, 4_294_967_295, 2_147_483_648]
+  ring = waits.map(wait => load(250_000, wait))
+  expect pick(ring, usual_limits) == Bag { gates: 0b1100, excess_mg: 0 }
+  expect pick_emptying(ring, usual_limits, 0) == Bag { gates: 0b0101, excess_mg: 0 }
+
+  lighter = waits.map(wait => load(240_000, wait))
+  expect advise(lighter, usual_limits, [22_000]) == TopUp { hopper: 2, score: 1 }
 }
 
 // The model adds each sample to each hopper in turn, and asks for a pick.
