@@ -37,6 +37,7 @@ compile_spied() {
 #   lax        never stops for waste, and so reaches the later hours of a shift that mostly misses.
 #   blind      is always told that no top-up helps.
 #   blind_lax  is both blind and lax.
+#   starved    runs out of memory after 5,000 picks, which is in its second hour.
 build_demo() {
   lax='-Dcheck_waste=ignore_waste -DIGNORES_WASTE=true'
   case $1 in
@@ -44,6 +45,7 @@ build_demo() {
     lax) changes=$lax ;;
     blind) changes=-DIS_BLIND=true ;;
     blind_lax) changes="-DIS_BLIND=true $lax" ;;
+    starved) changes=-DPICKS_LEFT=5000 ;;
     *) fail "there's no $1 demo" ;;
   esac
 
@@ -54,6 +56,12 @@ build_demo() {
     compile_spied $1/shift $changes hosts/c/shift.c
   fi
   compile_spied $1/report_test $changes hosts/c/report_test.c
+}
+
+# readme_code_after WORDS
+# Prints the block of C that follows these words in README.md.
+readme_code_after() {
+  sed -n "/$1/,/^\`\`\`\$/p" README.md | sed '1,/^```c$/d; $d'
 }
 
 # expect_status STATUS COMMAND...

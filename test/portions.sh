@@ -54,3 +54,9 @@ for step in $(seq 200 50 1000); do
       fail "bags of $label g reject too much: $(tail -n 1 $out/stdout)"
   done
 done
+
+# The audit counts each refill against the portions that it prints. These are the default, and then
+# the least, the widest and the greatest that can be set.
+for arguments in '500 510 1' '100 125 1 1 1' '50000 60000 1 1 1000' '80000 110000 1 1000 1000'; do
+  expect_as_audited 0 plain "$arguments"
+done

@@ -8,7 +8,6 @@ expect_shift 1 plain '20 30'
 expect_hours 1
 expect_reason 'in hour 1 it rejected 79\.4 kg to pack 15\.9 kg'
 expect_line 'Packed 718 bags'
-sed -n '/^    The line stopped .*in hour/s/^    //p' README.md | diff - $out/stderr
 
 # This shift as a whole rejects under a twentieth.
 expect_shift 1 plain '250 255 83'

@@ -1,5 +1,5 @@
 // Tests that a caller who keeps one heap can carry on after a lack of memory, by doing as README.md
-// says. test/hosts.sh copies those lines from there into carry_on.inc.
+// says. test/memory.sh copies those lines from there into carry_on.inc.
 #include <stdlib.h>
 #include "dumplings.h"
 #include "expect.h"
