@@ -32,3 +32,10 @@ for kind in plain starved; do
   expect_lost_report to_full_device stdbuf -oL $out/$kind/shift
   expect_lost_report to_closed_output $out/$kind/shift
 done
+
+# If the line stops too, both are said.
+expect_lost_report to_full_device $out/plain/shift 20 30
+diff - $out/stderr <<END
+The report couldn't be written.
+The line stopped with its gates shut: in hour 1 it rejected 79.4 kg to pack 15.9 kg
+END
