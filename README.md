@@ -264,7 +264,7 @@ Everything in C is only tested, by the scripts in test/.
   that advice for 32 hoppers takes under a second.
 - **Carrying on after a lack of memory.** Each example's call is limited to 1 byte, and is also
   refused each of its blocks in turn. After the two lines above, it gives the answer shown.
-- **The controller.** hosts/c/audit.c follows every cycle of 34 whole shifts, 5,000 odd rings and
+- **The controller.** test/controller/audit.c follows every cycle of 34 whole shifts, 5,000 odd rings and
   600 longer runs with many misses. Four of the shifts keep stopping, and are started again. It sees
   each gate open, times the loads, tries every combination and keeps its own books. It checks that:
   - each bag is the best that the real ring allowed, by giveaway and then by waits

@@ -3,7 +3,7 @@
 # Here the controller is always told that no top-up helps, so that they're checked on every miss.
 . test/helpers.sh
 
-compile_spied controller_test -DIS_BLIND=true hosts/c/controller_test.c
+compile_spied controller_test -DIS_BLIND=true test/controller/controller_test.c
 $out/controller_test
 
 build_demo blind

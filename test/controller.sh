@@ -2,5 +2,5 @@
 # Runs the controller's tests, in which an audit follows every cycle.
 . test/helpers.sh
 
-compile_spied controller_test hosts/c/controller_test.c
+compile_spied controller_test test/controller/controller_test.c
 $out/controller_test

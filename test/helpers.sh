@@ -4,7 +4,7 @@
 set -eu
 
 out=dist/$(basename "$0" .sh)
-flags="-O2 -Wall -Wextra -Werror -iquote $out"
+flags="-O2 -Wall -Wextra -Werror -iquote $out -iquote hosts/c -iquote test"
 stet build --lib c dumplings.stet -o $out
 
 # The tests' copy of the controller reaches the line and the library through spy.c.
@@ -28,7 +28,8 @@ compile() {
 # compile_spied PROGRAM SOURCES_AND_FLAGS...
 # Links it with the spied controller, the line and the audit too.
 compile_spied() {
-  compile "$@" $out/spied_controller.o hosts/c/spy.c hosts/c/audit.c hosts/c/line.c
+  compile "$@" $out/spied_controller.o hosts/c/line.c \
+    test/controller/spy.c test/controller/audit.c
 }
 
 # build_demo KIND
@@ -55,7 +56,7 @@ build_demo() {
   else
     compile_spied $1/shift $changes hosts/c/shift.c
   fi
-  compile_spied $1/report_test $changes hosts/c/report_test.c
+  compile_spied $1/report_test $changes test/controller/report_test.c
 }
 
 # readme_code_after WORDS

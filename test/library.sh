@@ -3,6 +3,6 @@
 . test/helpers.sh
 
 for name in pick_test advice_test; do
-  compile $name hosts/c/$name.c
+  compile $name test/library/$name.c
   $out/$name
 done

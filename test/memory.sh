@@ -4,7 +4,7 @@
 
 # A caller can carry on, with the very lines that README.md gives.
 readme_code_after 'To carry on' > $out/carry_on.inc
-compile heap_test hosts/c/heap_test.c
+compile heap_test test/library/heap_test.c
 $out/heap_test
 
 # The demo says why it stopped, and reports what it packed until then.
