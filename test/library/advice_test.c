@@ -1,9 +1,8 @@
 // Tests the built library's advice from C.
 #include <stdio.h>
 #include <stdlib.h>
-#include <time.h>
-#include "dumplings.h"
 #include "expect.h"
+#include "helpers.h"
 
 static const int32_t usual_samples[] = {20, 22, 24};
 
@@ -14,17 +13,8 @@ static dumplings_TopUpOrNoTopUp advise(const dumplings_Hopper *ring, size_t size
                           (dumplings_I32Slice){samples_mg, sample_count});
 }
 
-static bool is_top_up(dumplings_TopUpOrNoTopUp answer, int hopper, int score) {
-  return answer.kind == dumplings_TopUpOrNoTopUp_ok && answer.ok.hopper == hopper &&
-         answer.ok.score == score;
-}
-
 static bool is_refusal(dumplings_TopUpOrNoTopUp answer, dumplings_NoTopUp why) {
   return answer.kind == dumplings_TopUpOrNoTopUp_failed && answer.failed == why;
-}
-
-static dumplings_Hopper load(int32_t weight_mg, uint32_t waited_ms) {
-  return (dumplings_Hopper){.weight_mg = weight_mg, .waited_ms = waited_ms, .is_in_service = true};
 }
 
 static void test_each_kind_of_answer(void) {
@@ -67,7 +57,7 @@ static double time_the_hardest_advice(int size) {
   dumplings_Heap heap = {.limit = 50 << 20};
   clock_t start = clock();
   EXPECT(dumplings_try_advise(&heap, all, &limits, samples, &answer) == dumplings_RETURNED);
-  double seconds = (double)(clock() - start) / CLOCKS_PER_SEC;
+  double seconds = seconds_since(start);
   printf("The hardest advice for %d hoppers took %.0f ms.\n", size, 1000 * seconds);
   EXPECT(is_top_up(answer, size - 1, dumplings_max_samples / 2));
   dumplings_free_heap(&heap);

@@ -1,8 +1,8 @@
 // Tests that a caller who keeps one heap can carry on after a lack of memory, by doing as README.md
 // says. test/memory.sh copies those lines from there into carry_on.inc.
 #include <stdlib.h>
-#include "dumplings.h"
 #include "expect.h"
+#include "helpers.h"
 
 static const dumplings_BagLimits limits = {.label_mg = 500000, .max_mg = 510000};
 static dumplings_Heap heap;
@@ -14,18 +14,13 @@ static void carry_on(void) {
 // Makes the call in one of README.md's examples. If that returns, it must give the answer shown.
 typedef dumplings_TryStatus Example(void);
 
-static void expect_bag(dumplings_BagOrNoBag answer, uint64_t gates, int32_t excess_mg) {
-  EXPECT(answer.kind == dumplings_BagOrNoBag_ok);
-  EXPECT(answer.ok.gates == gates && answer.ok.excess_mg == excess_mg);
-}
-
 static dumplings_TryStatus try_pick(void) {
   dumplings_Hopper ring[] = {
     {248000, 1000, true}, {253000, 2000, true}, {252000, 8000, false}, {253000, 5000, true}};
   dumplings_BagOrNoBag answer = {0};
   dumplings_TryStatus status =
     dumplings_try_pick(&heap, (dumplings_HopperSlice){ring, 4}, &limits, &answer);
-  if (status == dumplings_RETURNED) expect_bag(answer, 1 << 0 | 1 << 3, 1000);
+  if (status == dumplings_RETURNED) EXPECT(is_bag(answer, 1 << 0 | 1 << 3, 1000));
   return status;
 }
 
@@ -36,10 +31,7 @@ static dumplings_TryStatus try_advice(void) {
   dumplings_TopUpOrNoTopUp advice = {0};
   dumplings_TryStatus status = dumplings_try_advise(
     &heap, (dumplings_HopperSlice){ring, 4}, &limits, (dumplings_I32Slice){samples_mg, 3}, &advice);
-  if (status == dumplings_RETURNED) {
-    EXPECT(advice.kind == dumplings_TopUpOrNoTopUp_ok);
-    EXPECT(advice.ok.hopper == 2 && advice.ok.score == 3);
-  }
+  if (status == dumplings_RETURNED) EXPECT(is_top_up(advice, 2, 3));
   return status;
 }
 
@@ -49,7 +41,7 @@ static dumplings_TryStatus try_emptying(void) {
   dumplings_BagOrNoBag answer = {0};
   dumplings_TryStatus status =
     dumplings_try_pick_emptying(&heap, (dumplings_HopperSlice){ring, 4}, &limits, 2, &answer);
-  if (status == dumplings_RETURNED) expect_bag(answer, 1 << 1 | 1 << 2, 6000);
+  if (status == dumplings_RETURNED) EXPECT(is_bag(answer, 1 << 1 | 1 << 2, 6000));
   return status;
 }
 

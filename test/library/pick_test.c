@@ -1,9 +1,8 @@
-// Tests the built library from C.
+// Tests the built library's two kinds of pick from C.
 #include <stdio.h>
 #include <stdlib.h>
-#include <time.h>
-#include "dumplings.h"
 #include "expect.h"
+#include "helpers.h"
 
 static dumplings_BagOrNoBag pick(const dumplings_Hopper *ring, size_t size, int32_t label_mg,
                                  int32_t max_mg) {
@@ -17,17 +16,8 @@ static dumplings_BagOrNoBag pick_emptying(const dumplings_Hopper *ring, size_t s
   return dumplings_pick_emptying((dumplings_HopperSlice){ring, size}, &limits, hopper);
 }
 
-static bool is_bag(dumplings_BagOrNoBag answer, uint64_t gates, int32_t excess_mg) {
-  return answer.kind == dumplings_BagOrNoBag_ok && answer.ok.gates == gates &&
-         answer.ok.excess_mg == excess_mg;
-}
-
 static bool is_refusal(dumplings_BagOrNoBag answer, dumplings_NoBag why) {
   return answer.kind == dumplings_BagOrNoBag_failed && answer.failed == why;
-}
-
-static dumplings_Hopper load(int32_t weight_mg, uint32_t waited_ms) {
-  return (dumplings_Hopper){.weight_mg = weight_mg, .waited_ms = waited_ms, .is_in_service = true};
 }
 
 static int64_t weight_of(const dumplings_Hopper *ring, uint64_t gates) {
@@ -93,57 +83,39 @@ static void test_against_every_combination(void) {
   }
 }
 
+enum { PLAIN_PICK = -1 };
+
+// Makes a pick that empties this hopper, or a plain one.
+static dumplings_TryStatus try_search(dumplings_Heap *heap, dumplings_HopperSlice ring,
+                                      const dumplings_BagLimits *limits, int to_empty,
+                                      dumplings_BagOrNoBag *answer) {
+  if (to_empty == PLAIN_PICK) return dumplings_try_pick(heap, ring, limits, answer);
+  return dumplings_try_pick_emptying(heap, ring, limits, to_empty, answer);
+}
+
 // The search has the most to do when every combination in each half has its own weight, and none
-// is over the maximum.
-static void fill_the_hardest_ring(dumplings_Hopper ring[dumplings_max_hoppers]) {
+// is over the maximum. The hoppers in `exact` make an exact bag, and include any that's emptied.
+static void test_the_largest_search(const char *name, int to_empty, uint64_t exact) {
+  dumplings_Hopper ring[dumplings_max_hoppers];
   for (int i = 0; i < dumplings_max_hoppers; i++) {
     ring[i] = load((1 + rand() % 80) << 20 | 1 << i % 20, (uint32_t)i);
   }
-}
-
-// Half of the ring's hoppers make an exact bag.
-static void test_the_largest_search(void) {
-  dumplings_Hopper ring[dumplings_max_hoppers];
-  fill_the_hardest_ring(ring);
   dumplings_HopperSlice all = {ring, dumplings_max_hoppers};
-  dumplings_BagLimits limits = {(int32_t)weight_of(ring, 0x5555555555), INT32_MAX};
+  dumplings_BagLimits limits = {(int32_t)weight_of(ring, exact), INT32_MAX};
   dumplings_BagOrNoBag answer;
 
   dumplings_Heap heap = {.limit = 80 << 20};
   clock_t start = clock();
-  EXPECT(dumplings_try_pick(&heap, all, &limits, &answer) == dumplings_RETURNED);
-  printf("The largest search took %.0f ms.\n", 1000.0 * (clock() - start) / CLOCKS_PER_SEC);
+  EXPECT(try_search(&heap, all, &limits, to_empty, &answer) == dumplings_RETURNED);
+  printf("The largest search %s took %.0f ms.\n", name, 1000 * seconds_since(start));
   EXPECT(answer.kind == dumplings_BagOrNoBag_ok && answer.ok.excess_mg == 0);
   EXPECT(weight_of(ring, answer.ok.gates) == limits.label_mg);
+  EXPECT(to_empty == PLAIN_PICK || answer.ok.gates >> to_empty & 1);
   dumplings_free_heap(&heap);
 
   // A lack of memory is reported as that, and not as a ring in which nothing fits.
   dumplings_Heap small = {.limit = 1 << 20};
-  EXPECT(dumplings_try_pick(&small, all, &limits, &answer) == dumplings_OUT_OF_MEMORY);
-  dumplings_free_heap(&small);
-}
-
-// Every other hopper, with the named one among them, makes an exact bag. It has to be found within
-// the memory that a pick is given.
-static void test_the_largest_search_when_emptying(int hopper) {
-  dumplings_Hopper ring[dumplings_max_hoppers];
-  fill_the_hardest_ring(ring);
-  dumplings_HopperSlice all = {ring, dumplings_max_hoppers};
-  dumplings_BagLimits limits = {(int32_t)weight_of(ring, 0x5555555555 << hopper % 2), INT32_MAX};
-  dumplings_BagOrNoBag answer;
-
-  dumplings_Heap heap = {.limit = 80 << 20};
-  clock_t start = clock();
-  EXPECT(dumplings_try_pick_emptying(&heap, all, &limits, hopper, &answer) == dumplings_RETURNED);
-  printf("The largest search that empties hopper %d took %.0f ms.\n", hopper,
-         1000.0 * (clock() - start) / CLOCKS_PER_SEC);
-  EXPECT(answer.kind == dumplings_BagOrNoBag_ok && answer.ok.excess_mg == 0);
-  EXPECT(weight_of(ring, answer.ok.gates) == limits.label_mg && answer.ok.gates >> hopper & 1);
-  dumplings_free_heap(&heap);
-
-  dumplings_Heap small = {.limit = 1 << 20};
-  EXPECT(dumplings_try_pick_emptying(&small, all, &limits, hopper, &answer) ==
-         dumplings_OUT_OF_MEMORY);
+  EXPECT(try_search(&small, all, &limits, to_empty, &answer) == dumplings_OUT_OF_MEMORY);
   dumplings_free_heap(&small);
 }
 
@@ -152,7 +124,7 @@ int main(void) {
   test_each_kind_of_answer_when_emptying();
   test_the_reasons_keep_their_numbers();
   test_against_every_combination();
-  test_the_largest_search();
-  test_the_largest_search_when_emptying(0);
-  test_the_largest_search_when_emptying(dumplings_max_hoppers - 1);
+  test_the_largest_search("for a pick", PLAIN_PICK, 0x5555555555);
+  test_the_largest_search("that empties the first hopper", 0, 0x5555555555);
+  test_the_largest_search("that empties the last hopper", dumplings_max_hoppers - 1, 0xaaaaaaaaaa);
 }
