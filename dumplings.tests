@@ -1,10 +1,5 @@
 import random
-
-fn load(weight_mg: i32, waited_ms: u32 = 0) -> Hopper {
-  Hopper { weight_mg, waited_ms, is_in_service: true }
-}
-
-fn ring_of(weights: [i32]) -> List<Hopper> { weights.map(weight => load(weight)) }
+import ./helpers { load, ring_of }
 
 fn between(label_mg: i32, max_mg: i32) -> BagLimits { BagLimits { label_mg, max_mg } }
 
@@ -140,12 +135,14 @@ type SmallLabel = i32 where 1 <= it <= 24
 type SmallSlack = i32 where 0 <= it <= 4
 type SmallRing = List<(SmallWeight, SmallWait, Bool)> where it.size <= 10
 
-test "small rings agree with the model" (loads: SmallRing, label: SmallLabel, slack: SmallSlack) {
-  ring = loads.map(((weight_mg, waited_ms, is_in_service)) => {
+fn hoppers_of(loads: SmallRing) -> List<Hopper> {
+  loads.map(((weight_mg, waited_ms, is_in_service)) => {
     Hopper { weight_mg, waited_ms, is_in_service }
   })
+}
 
-  expect_as_model(ring, between(label, label + slack))
+test "small rings agree with the model" (loads: SmallRing, label: SmallLabel, slack: SmallSlack) {
+  expect_as_model(hoppers_of(loads), between(label, label + slack))
 }
 
 fn real_ring(seed: Int) -> List<Hopper> {
@@ -281,11 +278,7 @@ test "emptying agrees with the model in small rings" (
   label: SmallLabel,
   slack: SmallSlack,
 ) {
-  ring = loads.map(((weight_mg, waited_ms, is_in_service)) => {
-    Hopper { weight_mg, waited_ms, is_in_service }
-  })
-
-  expect_emptying_as_model(ring, between(label, label + slack))
+  expect_emptying_as_model(hoppers_of(loads), between(label, label + slack))
 }
 
 test "emptying agrees with the model in rings of real dumplings" {
@@ -436,11 +429,11 @@ test "advice for small rings agrees with the model" (
   slack: SmallSlack,
   samples: SmallSamples,
 ) {
-  ring = loads.map(((weight_mg, waited_ms, is_in_service)) => {
-    Hopper { weight_mg, waited_ms, is_in_service }
-  })
-
-  expect_advice_as_model(ring, between(label, label + slack), samples.map(sample => i32(sample)))
+  expect_advice_as_model(
+    hoppers_of(loads),
+    between(label, label + slack),
+    samples.map(sample => i32(sample)),
+  )
 }
 
 // Loads come in steps of 4 g and no bag does, so nothing fits, and many combinations weigh the

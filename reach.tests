@@ -1,6 +1,4 @@
-fn ring_of(weights: [i32]) -> List<Hopper> {
-  weights.map(weight_mg => Hopper { weight_mg, waited_ms: 0, is_in_service: true })
-}
+import ./helpers { ring_of }
 
 test "each weight up to the maximum is listed once, with the hoppers of every way to make it" {
   found = totals(ring_of([30, 10, 20, 41]), 0, 4, 40)

@@ -1,6 +1,4 @@
-fn ring_of(weights: [i32]) -> List<Hopper> {
-  weights.map(weight_mg => Hopper { weight_mg, waited_ms: 0, is_in_service: true })
-}
+import ./helpers { ring_of }
 
 fn weights_made(ring: [Hopper], max_weight: i32) -> List<Int> {
   combinations(ring, 0, ring.size, max_weight).map(combination => combination.weight)
