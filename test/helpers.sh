@@ -46,7 +46,7 @@ build_demo() {
     lax) changes=$lax ;;
     blind) changes=-DIS_BLIND=true ;;
     blind_lax) changes="-DIS_BLIND=true $lax" ;;
-    starved) changes=-DPICKS_LEFT=5000 ;;
+    starved) changes=-DGOOD_PICKS=5000 ;;
     *) fail "there's no $1 demo" ;;
   esac
 

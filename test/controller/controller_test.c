@@ -260,10 +260,10 @@ static void test_the_60th_miss_rejects_a_thawed_load_and_refills_nothing(void) {
 static void test_a_run_of_misses_carries_on_after_another_stop(void) {
   Audit audit = audit_new(line_with_jams(0, INT64_MAX), usual_limits);
   run_cycles(&audit, 59);
-  fault = (Fault){.picks_left = 0, .status = dumplings_OUT_OF_MEMORY};
+  pick_fault = no_memory;
   const char *problem = run_cycle(&audit.line, &audit.shift);
   EXPECT(problem != NULL && strcmp(problem, "the picker ran out of memory") == 0);
-  fault.picks_left = INT64_MAX;
+  pick_fault = no_fault;
   expect_next_cycle_to_stop(&audit, "nothing fitted in 60 cycles in a row");
 }
 
@@ -392,12 +392,12 @@ static void test_each_refusal_stops_the_line_with_its_own_reason(void) {
   for (int refusal = 0; refusal <= UINT8_MAX; refusal++) {
     if (refusal == dumplings_NoBag_nothing_fits) continue;
     dumplings_BagOrNoBag answer = {.kind = dumplings_BagOrNoBag_failed, .failed = refusal};
-    fault = (Fault){.picks_left = 0, .status = dumplings_RETURNED, .leftovers = answer};
+    pick_fault = (Fault){.status = dumplings_RETURNED, .leftovers.pick = answer};
     const char *problem = expect_stop(line_with_equal_loads(100000), usual_limits);
     EXPECT((strstr(problem, "label weight") != NULL) == (refusal == dumplings_NoBag_bad_limits));
     EXPECT((strstr(problem, "too many") != NULL) == (refusal == dumplings_NoBag_too_many_hoppers));
   }
-  fault.picks_left = INT64_MAX;
+  pick_fault = no_fault;
 }
 
 // Whatever lies in the answer, even a bag that would have been right, it isn't acted on. With no
@@ -409,13 +409,13 @@ static void test_a_pick_that_stops_stops_the_line(dumplings_TryStatus status, co
   };
   Line line = line_with_equal_loads(100000);
   for (int i = 0; i < 2; i++) {
-    fault = (Fault){.picks_left = 0, .status = status, .leftovers = leftovers[i]};
+    pick_fault = (Fault){.status = status, .leftovers.pick = leftovers[i]};
     const char *problem = expect_stop(line, usual_limits);
     EXPECT(*problem != '\0' && strcmp(problem, reason ? reason : dumplings_stopped()) == 0);
   }
 
   // With its memory back, the line can start again.
-  fault.picks_left = INT64_MAX;
+  pick_fault = no_fault;
   Audit audit = audit_new(line, usual_limits);
   audit_cycle(&audit);
   EXPECT(audit.shift.bags == 1);
@@ -423,7 +423,7 @@ static void test_a_pick_that_stops_stops_the_line(dumplings_TryStatus status, co
 
 // Returns why the line stopped, when this fault spoiled the advice for that miss in a row. The miss
 // has to be booked, and a thawed load rejected. Nothing else may change, though hopper 2 is empty.
-static const char *expect_advice_to_stop(AdviceFault spoiled, int miss) {
+static const char *expect_advice_to_stop(Fault fault, int miss) {
   Line line = line_with_two_loads(0);
   set_load(&line, 2, 0, 0);
   set_load(&line, 3, 130000, 120001);
@@ -432,9 +432,9 @@ static const char *expect_advice_to_stop(AdviceFault spoiled, int miss) {
   Shift shift = {.limits = usual_limits, .missed_cycles = 100, .misses_in_a_row = miss - 1};
 
   spy = (Spy){0};
-  advice_fault = spoiled;
+  advice_fault = fault;
   const char *problem = run_cycle(&line, &shift);
-  advice_fault.is_on = false;
+  advice_fault = no_fault;
   EXPECT(problem != NULL && *problem != '\0');
   EXPECT(spy.opened == 1 << 3 && spy.bagged == 0 && spy.topped_up == 0 && spy.blocks_held == 0);
   EXPECT(line.fed_mg == before.fed_mg && line.now_ms == before.now_ms);
@@ -452,7 +452,8 @@ static void test_advice_that_stops_stops_the_line(dumplings_TryStatus status, co
   };
   for (int miss = 1; miss <= 59; miss++) {
     for (int i = 0; i < 2; i++) {
-      const char *problem = expect_advice_to_stop((AdviceFault){true, status, leftovers[i]}, miss);
+      Fault fault = {.status = status, .leftovers.advice = leftovers[i]};
+      const char *problem = expect_advice_to_stop(fault, miss);
       EXPECT(strcmp(problem, reason ? reason : dumplings_stopped()) == 0);
     }
   }
@@ -463,8 +464,8 @@ static void test_any_other_advice_stops_the_line_with_its_own_reason(int miss) {
   for (int why = 0; why <= UINT8_MAX; why++) {
     if (why == dumplings_NoTopUp_nothing_helps) continue;
     dumplings_TopUpOrNoTopUp answer = {.kind = dumplings_TopUpOrNoTopUp_failed, .failed = why};
-    const char *problem =
-      expect_advice_to_stop((AdviceFault){true, dumplings_RETURNED, answer}, miss);
+    Fault fault = {.status = dumplings_RETURNED, .leftovers.advice = answer};
+    const char *problem = expect_advice_to_stop(fault, miss);
     EXPECT(strstr(problem, "advice") != NULL);
     EXPECT((strstr(problem, "a bag fits") != NULL) == (why == dumplings_NoTopUp_already_fits));
     EXPECT((strstr(problem, "label weight") != NULL) == (why == dumplings_NoTopUp_bad_limits));
@@ -477,19 +478,19 @@ static void test_any_other_advice_stops_the_line_with_its_own_reason(int miss) {
 static void test_a_run_of_misses_carries_on_after_the_advice_stops(void) {
   Audit audit = audit_new(line_with_jams(0, INT64_MAX), usual_limits);
   run_cycles(&audit, 58);
-  advice_fault = (AdviceFault){.is_on = true, .status = dumplings_OUT_OF_MEMORY};
+  advice_fault = no_memory;
   EXPECT(strstr(run_cycle(&audit.line, &audit.shift), "advice") != NULL);
   EXPECT(strstr(run_cycle(&audit.line, &audit.shift), "nothing fitted in 60 cycles") != NULL);
   EXPECT(audit.shift.missed_cycles == 60);
-  advice_fault.is_on = false;
+  advice_fault = no_fault;
 }
 
 static void test_a_bag_after_a_stop_did_not_follow_the_advice(void) {
   Audit audit = audit_new(line_with_two_loads(0), usual_limits);
   run_cycles(&audit, 1);
-  fault = (Fault){.picks_left = 0, .status = dumplings_OUT_OF_MEMORY};
+  pick_fault = no_memory;
   EXPECT(run_cycle(&audit.line, &audit.shift) != NULL);
-  fault.picks_left = INT64_MAX;
+  pick_fault = no_fault;
   EXPECT(run_cycle(&audit.line, &audit.shift) == NULL && audit.shift.bags == 1);
   EXPECT(audit.shift.advised_top_ups == 1 && audit.shift.bags_after_advice == 0);
 }

@@ -3,13 +3,13 @@
 #include "expect.h"
 
 // A program that knows nothing of the spy can be built to run out of memory after this many picks.
-#ifndef PICKS_LEFT
-#define PICKS_LEFT INT64_MAX
+#ifndef GOOD_PICKS
+#define GOOD_PICKS INT64_MAX
 #endif
 
 Spy spy;
-Fault fault = {.picks_left = PICKS_LEFT, .status = dumplings_OUT_OF_MEMORY};
-AdviceFault advice_fault;
+Fault pick_fault = {.good_calls = GOOD_PICKS, .status = dumplings_OUT_OF_MEMORY};
+Fault advice_fault = {.good_calls = INT64_MAX};
 
 const char *ignore_waste(int hour, const Shift *before, Shift *shift) {
   (void)hour;
@@ -55,19 +55,25 @@ static void release(void *context, void *block) {
   free(block);
 }
 
+// Counts a call against the fault, and gives its heap the spy's allocator. Returns whether the call
+// is to be spoiled.
+static bool begin_call(Fault *fault, dumplings_Heap *heap) {
+  bool is_spoiled = fault->good_calls == 0;
+  if (!is_spoiled) fault->good_calls--;
+  heap->allocate = is_spoiled ? refuse : allocate;
+  heap->release = release;
+  return is_spoiled;
+}
+
 dumplings_TryStatus spy_try_pick(dumplings_Heap *heap, dumplings_HopperSlice ring,
                                  const dumplings_BagLimits *limits, dumplings_BagOrNoBag *answer) {
-  heap->allocate = fault.picks_left == 0 ? refuse : allocate;
-  heap->release = release;
+  bool is_spoiled = begin_call(&pick_fault, heap);
   dumplings_TryStatus status = dumplings_try_pick(heap, ring, limits, answer);
-  if (fault.picks_left > 0) {
-    fault.picks_left--;
-    return status;
-  }
+  if (!is_spoiled) return status;
 
   EXPECT(status == dumplings_OUT_OF_MEMORY);
-  *answer = fault.leftovers;
-  return fault.status;
+  *answer = pick_fault.leftovers.pick;
+  return pick_fault.status;
 }
 
 dumplings_TryStatus spy_try_advise(dumplings_Heap *heap, dumplings_HopperSlice ring,
@@ -80,12 +86,11 @@ dumplings_TryStatus spy_try_advise(dumplings_Heap *heap, dumplings_HopperSlice r
     return dumplings_RETURNED;
   }
 
-  heap->allocate = advice_fault.is_on ? refuse : allocate;
-  heap->release = release;
+  bool is_spoiled = begin_call(&advice_fault, heap);
   dumplings_TryStatus status = dumplings_try_advise(heap, ring, limits, samples_mg, answer);
-  if (!advice_fault.is_on) return status;
+  if (!is_spoiled) return status;
 
   EXPECT(status == dumplings_OUT_OF_MEMORY);
-  *answer = advice_fault.leftovers;
+  *answer = advice_fault.leftovers.advice;
   return advice_fault.status;
 }

@@ -24,23 +24,22 @@ typedef struct {
   int advice_calls;
 } Spy;
 
-// Once `picks_left` is down to zero, the library is refused all memory, so that it really stops.
+// Spoils the pick or the advice, once that many calls have worked. From then on the library is
+// refused all memory, so that it really stops.
 typedef struct {
-  int64_t picks_left;
-  dumplings_TryStatus status;      // What the controller is then told.
-  dumplings_BagOrNoBag leftovers;  // What it finds in the answer that was never written.
+  int64_t good_calls;
+  dumplings_TryStatus status;  // What the controller is then told.
+  union {                      // What it finds in the answer that was never written.
+    dumplings_BagOrNoBag pick;
+    dumplings_TopUpOrNoTopUp advice;
+  } leftovers;
 } Fault;
 
-// The same for advice, while `is_on`.
-typedef struct {
-  bool is_on;
-  dumplings_TryStatus status;
-  dumplings_TopUpOrNoTopUp leftovers;
-} AdviceFault;
+static const Fault no_fault = {.good_calls = INT64_MAX};
+static const Fault no_memory = {.good_calls = 0, .status = dumplings_OUT_OF_MEMORY};
 
 extern Spy spy;
-extern Fault fault;
-extern AdviceFault advice_fault;
+extern Fault pick_fault, advice_fault;
 
 const char *ignore_waste(int hour, const Shift *before, Shift *shift);
 int32_t spy_open_gate(Line *line, int index, Destination destination);
