@@ -3,8 +3,7 @@
 # Here the controller is always told that no top-up helps, so that they're checked on every miss.
 . test/helpers.sh
 
-compile_spied controller_test -DIS_BLIND=true test/controller/controller_test.c
-$out/controller_test
+for name in $tests_with_or_without_advice; do run_controller_test $name -DIS_BLIND=true; done
 
 build_demo blind
 build_demo blind_lax

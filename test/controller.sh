@@ -1,6 +1,5 @@
 #!/bin/sh
-# Runs the controller's tests, in which an audit follows every cycle.
+# Tests the controller's cycles, each of which is followed by the audit.
 . test/helpers.sh
 
-compile_spied controller_test test/controller/controller_test.c
-$out/controller_test
+for name in $tests_with_or_without_advice advice; do run_controller_test $name; done

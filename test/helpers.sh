@@ -32,6 +32,16 @@ compile_spied() {
     test/controller/spy.c test/controller/audit.c
 }
 
+# The tests in test/controller that have to pass both with advice and blind.
+tests_with_or_without_advice='packing thawing recovery misses failed_pick odd_rings whole_shifts'
+
+# run_controller_test NAME [FLAG]
+# Builds and runs test/controller/NAME_test.c.
+run_controller_test() {
+  compile_spied $1_test ${2:-} test/controller/$1_test.c
+  $out/$1_test
+}
+
 # build_demo KIND
 # Builds the demo as $out/KIND/shift, and beside it report_test, which prints what it should.
 #   plain      is the demo as it ships.

@@ -2,6 +2,7 @@
 # Tests the portions that the feeder drops into an empty hopper.
 . test/helpers.sh
 
+run_controller_test portions
 build_demo plain
 
 # expect_portions 'FEWEST to MOST' 'LABELS'

@@ -2,6 +2,7 @@
 # Tests the stop for waste, which follows an hour that rejected over a twentieth of what it packed.
 . test/helpers.sh
 
+run_controller_test waste
 build_demo plain
 
 expect_shift 1 plain '20 30'
