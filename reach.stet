@@ -1,14 +1,51 @@
 // Finds every hopper that can be part of a given weight, by meeting in the middle. The picker's
 // search can't say, since it keeps only one of the combinations that weigh the same.
 
+import ./halves {
+  Entry, covers, gates_add_up, halves_add_up, is_complete, is_rising, list_weights, makes, one_gate,
+  weight_in,
+}
 import ./hopper { Hopper, max_hoppers }
 import ./rules { bag_weight, is_allowed, may_open }
-import ./search { halves_add_up, one_gate, weight_in }
 
 part proofs/reach
 
 // A weight that some combinations make. Bit i of `hoppers` says that hopper i is in any of them.
 data Total { weight: i32 = 0, hoppers: u64 = 0 }
+
+// Of the combinations that weigh the same, a half's list keeps the hoppers of them all.
+Total is Entry {
+  fn empty() -> Total { Total {} }
+
+  fn only_load(ring: [Hopper], index: Size) -> Total {
+    claim if ring[index].is_ready() { result.is_true_to(ring, index, index + 1) }
+    claim has_bit(result.hoppers, index)
+
+    proof one_gate(ring, index)
+
+    Total { weight: ring[index].weight_mg, hoppers: u64(1) << index }
+  }
+
+  fn weight_mg(self) -> Int { @weight }
+
+  fn plus(self, other: Total) -> Total {
+    Total { weight: @weight + other.weight, hoppers: @hoppers | other.hoppers }
+  }
+
+  fn merged_with(self, other: Total) -> Total {
+    Total { weight: @weight, hoppers: @hoppers | other.hoppers }
+  }
+
+  spec fn is_true_to(self, ring: [Hopper], from: Int, to: Int) -> Bool {
+    can_make_with_each(ring, @hoppers, from, to, @weight)
+  }
+
+  spec fn stands_for(self, ring: [Hopper], gates: u64, from: Int, to: Int) -> Bool {
+    @weight == weight_in(ring, gates, from, to) and every i in 0..64 {
+      if from <= i < to and has_bit(gates, i) { has_bit(@hoppers, i) }
+    }
+  }
+}
 
 // What each half of a ring can make. It's listed once, and can then be asked about many weights.
 pub type Reach { lefts: List<Total>, rights: List<Total> }
@@ -43,8 +80,8 @@ pub fn Reach.new(ring: [Hopper], max_weight: i32) -> Reach {
 
   middle = ring.size / 2
   reach = Reach {
-    lefts: totals(ring, 0, middle, max_weight),
-    rights: totals(ring, middle, ring.size, max_weight),
+    lefts: list_weights<Total>(ring, 0, middle, max_weight),
+    rights: list_weights<Total>(ring, middle, ring.size, max_weight),
   }
 
   prove every low: Int {
@@ -95,87 +132,4 @@ fn paired_hoppers(own: [Total], others: [Total], low: Int, high: Int) -> u64 {
   }
 
   hoppers
-}
-
-// Lists each weight up to `max_weight` that the hoppers in from..to can make, lightest first.
-fn totals(ring: [Hopper], from: Size, to: Size, max_weight: i32) -> List<Total> {
-  require from <= to <= ring.size <= max_hoppers, max_weight >= 0
-  claim is_rising(result)
-  claim lists_all(result, ring, from, to, max_weight)
-
-  var found: List<Total> = [Total {}]
-  for index in from..to {
-    // No hopper is named wrongly.
-    invariant every one in found { is_true_to(ring, one, from, index) }
-
-    // No hopper is missed.
-    invariant is_complete(found, ring, from, index, max_weight)
-
-    if ring[index].is_ready() {
-      load = Total { weight: ring[index].weight_mg, hoppers: u64(1) << index }
-      proof one_load_is_true(ring, load, index)
-      merged = with_and_without(found, load, max_weight)
-      prove every one in merged { is_true_to(ring, one, from, index + 1) } by {
-        merged_is_true(ring, one, found, load, from, index)
-      }
-
-      proof merging_stays_complete(merged, found, load, ring, from, index, max_weight)
-      found = merged
-    } else {
-      prove every one in found { is_true_to(ring, one, from, index + 1) } by {
-        stays_true(ring, one, from, index)
-      }
-    }
-  }
-
-  found
-}
-
-// Merges `found` with a copy of it that has `load` added to each. Where both have a weight, it gets
-// the hoppers of both.
-fn with_and_without(found: [Total], load: Total, max_weight: i32) -> List<Total> {
-  proved require is_rising(found), load.weight > 0
-  claim is_rising(result)
-  claim every one in result { comes_from(one, found, load) }
-  claim keeps_both(result, found, load, max_weight)
-
-  var merged = List<Total>(), next = 0
-  merged.reserve(2 * found.size)
-  for at, base in found {
-    // Nothing that's been passed is lost, either without the load or with it.
-    invariant every i in 0..next { covers(merged, found[i].weight, found[i].hoppers) }
-    invariant every i in 0..at {
-      covers(merged, found[i].weight + load.weight, found[i].hoppers | load.hoppers)
-    }
-
-    invariant every one in merged {
-      (next >= found.size or one.weight < found[next].weight)
-        and (at >= found.size or one.weight < found[at].weight + load.weight)
-    }
-
-    weight = Int(base.weight) + load.weight
-    if weight > max_weight { break }
-
-    while next < found.size and found[next].weight < weight {
-      // Copying the lighter totals across loses none of them.
-      invariant every i in 0..next { covers(merged, found[i].weight, found[i].hoppers) }
-
-      // It keeps the order too.
-      invariant is_rising(merged)
-
-      merged.push(found[next])
-      next += 1
-    }
-
-    var hoppers = base.hoppers | load.hoppers
-    if next < found.size and found[next].weight == weight {
-      hoppers |= found[next].hoppers
-      next += 1
-    }
-
-    merged.push(Total { weight: i32(weight), hoppers })
-  }
-
-  merged.extend(found[next..])
-  merged
 }

@@ -1,7 +1,7 @@
 import ./helpers { ring_of }
 
 test "each weight up to the maximum is listed once, with the hoppers of every way to make it" {
-  found = totals(ring_of([30, 10, 20, 41]), 0, 4, 40)
+  found = list_weights<Total>(ring_of([30, 10, 20, 41]), 0, 4, 40)
   expect found.map(total => total.weight) == [0, 10, 20, 30, 40]
   expect found.map(total => total.hoppers) == [0, 0b010, 0b100, 0b111, 0b011]
 }

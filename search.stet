@@ -1,5 +1,8 @@
-// Searches combinations of hoppers by meeting in the middle.
+// Finds the best combination of hoppers for a bag, by meeting in the middle.
 
+import ./halves {
+  Entry, gates_add_up, halves_add_up, is_rising, list_weights, makes, one_gate, weight_in,
+}
 import ./hopper { Hopper, bag_urgency, max_hoppers, score, urgency, urgency_is_bounded }
 import ./rules { bag_weight, is_allowed, may_open }
 
@@ -8,11 +11,45 @@ part proofs/search
 // Some hoppers, and what they hold together. Bit i of `gates` stands for hopper i.
 pub data Combination { gates: u64 = 0, weight: Int = 0, urgency: Int = 0 }
 
-fn Combination.plus(self, other: Combination) -> Combination {
-  Combination {
-    gates: @gates | other.gates,
-    weight: @weight + other.weight,
-    urgency: @urgency + other.urgency,
+// Of the combinations that weigh the same, a half's list keeps just the most urgent.
+Combination is Entry {
+  fn empty() -> Combination { Combination {} }
+
+  fn only_load(ring: [Hopper], index: Size) -> Combination {
+    claim if ring[index].is_ready() { result.is_true_to(ring, index, index + 1) }
+
+    proof one_gate(ring, index)
+    proof one_urgency(ring, index)
+
+    Combination {
+      gates: u64(1) << index,
+      weight: ring[index].weight_mg,
+      urgency: urgency(ring, ring[index].waited_ms),
+    }
+  }
+
+  fn weight_mg(self) -> Int { @weight }
+
+  fn plus(self, other: Combination) -> Combination {
+    claim is_sum(result, self, other)
+
+    Combination {
+      gates: @gates | other.gates,
+      weight: @weight + other.weight,
+      urgency: @urgency + other.urgency,
+    }
+  }
+
+  fn merged_with(self, other: Combination) -> Combination {
+    if other.beats(self) { other } else { self }
+  }
+
+  spec fn is_true_to(self, ring: [Hopper], from: Int, to: Int) -> Bool {
+    makes(ring, @gates, from, to, @weight) and @urgency == bag_urgency(ring, @gates)
+  }
+
+  spec fn stands_for(self, ring: [Hopper], gates: u64, from: Int, to: Int) -> Bool {
+    @weight == weight_in(ring, gates, from, to) and @urgency >= urgency_in(ring, gates, from, to)
   }
 }
 
@@ -38,8 +75,10 @@ pub fn best_between(ring: [Hopper], min_weight: i32, max_weight: i32) -> Combina
   }
 
   middle = ring.size / 2
-  lefts = combinations(ring, 0, middle, max_weight)
-  rights = combinations(ring, middle, ring.size, max_weight)
+  lefts = list_weights<Combination>(ring, 0, middle, max_weight)
+  rights = list_weights<Combination>(ring, middle, ring.size, max_weight)
+  prove every one in lefts { is_small(one) } by { true_is_small(ring, one, 0, middle) }
+  prove every one in rights { is_small(one) } by { true_is_small(ring, one, middle, ring.size) }
   best = best_pair(lefts, rights, min_weight, max_weight)
   prove every gates: u64 {
     if is_allowed(ring, gates, min_weight, max_weight) {
@@ -47,6 +86,7 @@ pub fn best_between(ring: [Hopper], min_weight: i32, max_weight: i32) -> Combina
     }
   } by {
     halves_add_up(ring, gates, middle)
+    urgencies_add_up(ring, gates, middle)
   }
 
   best
@@ -73,6 +113,8 @@ pub fn best_with(ring: [Hopper], hopper: Size, min_weight: i32, max_weight: i32)
   weight = ring[hopper].weight_mg
   if not ring[hopper].is_ready() or weight > max_weight { return none }
 
+  // The rest mustn't hold this load again, and the search skips a hopper that's out of service.
+  // Removing it instead would renumber the gates, and change the other loads' urgencies.
   var others = copy ring
   others[hopper].is_in_service = false
   rest = best_between(others, min_weight - weight, max_weight - weight)
@@ -90,19 +132,11 @@ pub fn best_with(ring: [Hopper], hopper: Size, min_weight: i32, max_weight: i32)
   }
 
   best_rest = try rest
-  best = best_rest.plus(only_load(ring, hopper))
+  proof urgency_is_bounded(others, best_rest.gates)
+  proof urgency_is_bounded(ring, u64(1) << hopper)
+  best = best_rest.plus(Combination.only_load(ring, hopper))
   proof load_adds_up(ring, others, hopper, best.gates, best_rest.gates)
   best
-}
-
-fn only_load(ring: [Hopper], index: Size) -> Combination {
-  require index < ring.size <= max_hoppers
-
-  Combination {
-    gates: u64(1) << index,
-    weight: ring[index].weight_mg,
-    urgency: urgency(ring, ring[index].waited_ms),
-  }
 }
 
 // Pairs each left with the lightest right that brings it up to `min_weight`. A heavier left needs
@@ -144,79 +178,4 @@ fn best_pair(
   }
 
   best
-}
-
-// Lists each weight up to `max_weight` that the hoppers in from..to can make, lightest first, with
-// the most urgent combination that makes it. The first is the empty combination.
-fn combinations(ring: [Hopper], from: Size, to: Size, max_weight: i32) -> List<Combination> {
-  require from <= to <= ring.size <= max_hoppers, max_weight >= 0
-  claim every one in result { is_true_to(ring, one, from, to) }
-  claim is_rising(result)
-  claim is_complete(result, ring, from, to, max_weight)
-
-  var found: List<Combination> = [Combination {}]
-  for index in from..to {
-    invariant every one in found { is_true_to(ring, one, from, index) }
-    invariant is_complete(found, ring, from, index, max_weight)
-
-    if ring[index].is_ready() {
-      load = only_load(ring, index)
-      proof one_gate(ring, index)
-      merged = with_and_without(found, load, max_weight)
-      proof merging_stays_complete(merged, found, load, ring, from, index, max_weight)
-      found = merged
-    }
-  }
-
-  found
-}
-
-// Merges `found` with a copy of it that has `load` added to each. Both are in order of weight, so
-// nothing ever has to be sorted.
-fn with_and_without(found: [Combination], load: Combination, max_weight: i32) -> List<Combination> {
-  proved require is_rising(found), load.weight > 0
-  proved require found.all(is_small), is_small(load)
-  claim is_rising(result)
-  claim every one in result { comes_from(one, found, load) }
-  claim keeps_both(result, found, load, max_weight)
-
-  var merged = List<Combination>(), next = 0
-  merged.reserve(2 * found.size)
-  for at, base in found {
-    // Nothing that's been passed is lost, either without the load or with it.
-    invariant every i in 0..next { covers(merged, found[i].weight, found[i].urgency) }
-
-    invariant every one in merged {
-      (next >= found.size or one.weight < found[next].weight)
-        and (at >= found.size or one.weight < found[at].weight + load.weight)
-    }
-
-    heavier = base.plus(load)
-    if heavier.weight > max_weight { break }
-
-    while next < found.size and found[next].weight < heavier.weight {
-      invariant every i in 0..next { covers(merged, found[i].weight, found[i].urgency) }
-
-      // Copying the lighter combinations across loses none of those that have the load.
-      invariant every i in 0..at {
-        covers(merged, found[i].weight + load.weight, found[i].urgency + load.urgency)
-      }
-
-      // It keeps the order too.
-      invariant is_rising(merged)
-
-      merged.push(found[next])
-      next += 1
-    }
-
-    if next < found.size and found[next].weight == heavier.weight {
-      merged.push(if heavier.beats(found[next]) { heavier } else { found[next] })
-      next += 1
-    } else {
-      merged.push(heavier)
-    }
-  }
-
-  merged.extend(found[next..])
-  merged
 }

@@ -1,7 +1,7 @@
 import ./helpers { ring_of }
 
 fn weights_made(ring: [Hopper], max_weight: i32) -> List<Int> {
-  combinations(ring, 0, ring.size, max_weight).map(combination => combination.weight)
+  list_weights<Combination>(ring, 0, ring.size, max_weight).map(combination => combination.weight)
 }
 
 test "each weight is listed once, lightest first" {
@@ -15,10 +15,11 @@ test "weights over the maximum are left out" {
 test "hoppers that are empty or out of service are left out" {
   var ring = ring_of([0, -3, 7, 5])
   ring[2].is_in_service = false
-  expect combinations(ring, 0, 4, 100).map(combination => combination.gates) == [0, 0b1000]
+  expect list_weights<Combination>(ring, 0, 4, 100).map(combination => combination.gates)
+    == [0, 0b1000]
 }
 
 test "gates are numbered by their place in the whole ring" {
-  found = combinations(ring_of([1, 2, 4, 8]), 1, 3, 100)
+  found = list_weights<Combination>(ring_of([1, 2, 4, 8]), 1, 3, 100)
   expect found.map(combination => combination.gates) == [0, 0b010, 0b100, 0b110]
 }
