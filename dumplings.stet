@@ -4,7 +4,7 @@
 import ./hopper {
   Hopper, bag_urgency, longer_wait_is_more_urgent, max_hoppers, oldest_load_is_more_urgent,
 }
-import ./reach { Reach, is_in_some }
+import ./reach { Reach }
 import ./rules {
   bag_weight, has_a_bag, has_a_bag_with, has_oldest_load, has_waited_longer, is_allowed, may_open,
   may_top_up, top_up_helps, top_up_score, topped_up_weight,

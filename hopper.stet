@@ -17,17 +17,17 @@ pub data Hopper {
 
 pub fn Hopper.is_ready(self) -> Bool { @is_in_service and @weight_mg > 0 }
 
-// Scores a load so that adding up scores compares combinations by their oldest load, then by their
-// second oldest, and so on. Loads that have waited equally long score the same, and each scores
-// more than all the fresher ones together.
+// Gives a load an urgency, so that adding those up compares combinations by their oldest load, then
+// by their second oldest, and so on. Loads that have waited equally long are equally urgent, and
+// each is more urgent than all the fresher ones together.
 pub fn urgency(ring: [Hopper], waited_ms: u32) -> Int {
   require ring.size <= max_hoppers
-  claim result == score(ring, waited_ms)
+  claim result == load_urgency(ring, waited_ms)
 
   1 << ring.count(other => other.waited_ms < waited_ms)
 }
 
-pub spec fn score(ring: [Hopper], waited_ms: Int) -> Int {
+pub spec fn load_urgency(ring: [Hopper], waited_ms: Int) -> Int {
   claim result >= 1
 
   1 << fresher_loads(ring, waited_ms)
@@ -36,5 +36,5 @@ pub spec fn score(ring: [Hopper], waited_ms: Int) -> Int {
 // The urgencies of the loads behind these gates, added up.
 pub spec fn bag_urgency(ring: [Hopper], gates: u64) -> Int {
   range_list(0, ring.size)
-    .sum(i => if has_bit(gates, i) { score(ring, ring[i].waited_ms) } else { 0 })
+    .sum(i => if has_bit(gates, i) { load_urgency(ring, ring[i].waited_ms) } else { 0 })
 }

@@ -6,7 +6,7 @@ import ./halves {
   weight_in,
 }
 import ./hopper { Hopper, max_hoppers }
-import ./rules { bag_weight, is_allowed, may_open }
+import ./rules { bag_weight, has_a_bag_with, is_allowed, may_open }
 
 part proofs/reach
 
@@ -51,21 +51,14 @@ Total is Entry {
 pub type Reach { lefts: List<Total>, rights: List<Total> }
   claim is_rising(@lefts), is_rising(@rights)
 
-// Whether the hopper is in some combination of ready ones whose weight is in low..=high.
-pub spec fn is_in_some(ring: [Hopper], hopper: Int, low: Int, high: Int) -> Bool {
-  any gates: u64 {
-    is_allowed(ring, gates, low, high) and has_bit(gates, hopper)
-  }
-}
-
-// The same, going by the lists.
+// Whether the lists put this hopper in some combination whose weight is in low..=high.
 pub spec fn Reach.finds(self, hopper: Int, low: Int, high: Int) -> Bool {
   is_paired(hopper, @lefts, @rights, low, high) or is_paired(hopper, @rights, @lefts, low, high)
 }
 
 pub spec fn Reach.is_right_for(self, ring: [Hopper], low: Int, high: Int) -> Bool {
   every hopper in 0..64 {
-    @finds(hopper, low, high) == is_in_some(ring, hopper, low, high)
+    @finds(hopper, low, high) == has_a_bag_with(ring, hopper, low, high)
   }
 }
 
@@ -90,7 +83,7 @@ pub fn Reach.new(ring: [Hopper], max_weight: i32) -> Reach {
     }
   } by {
     prove every hopper in 0..64 {
-      reach.finds(hopper, low, high) == is_in_some(ring, hopper, low, high)
+      reach.finds(hopper, low, high) == has_a_bag_with(ring, hopper, low, high)
     } by {
       halves_find_all(reach, ring, middle, max_weight, hopper, low, high)
     }

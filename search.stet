@@ -3,7 +3,7 @@
 import ./halves {
   Entry, gates_add_up, halves_add_up, is_rising, list_weights, makes, one_gate, weight_in,
 }
-import ./hopper { Hopper, bag_urgency, max_hoppers, score, urgency, urgency_is_bounded }
+import ./hopper { Hopper, bag_urgency, max_hoppers, load_urgency, urgency, urgency_is_bounded }
 import ./rules { bag_weight, is_allowed, may_open }
 
 part proofs/search
@@ -123,7 +123,7 @@ pub fn best_with(ring: [Hopper], hopper: Size, min_weight: i32, max_weight: i32)
       is_no_worse(
         rest,
         bag_weight(ring, gates) - weight,
-        bag_urgency(ring, gates) - score(ring, ring[hopper].waited_ms),
+        bag_urgency(ring, gates) - load_urgency(ring, ring[hopper].waited_ms),
       )
     }
   } by {

@@ -18,7 +18,7 @@ spec fn is_no_better(ring: [Hopper], helpful: [u64], other: Int, best: Int) -> B
 proof fn a_bag_has_a_hopper(ring: [Hopper], fitting: u64, label: Int, most: Int) {
   require label > 0, ring.size <= 64
   require every hopper in 0..64 {
-    has_bit(fitting, hopper) == is_in_some(ring, hopper, label, most)
+    has_bit(fitting, hopper) == has_a_bag_with(ring, hopper, label, most)
   }
 
   claim (fitting != 0) == has_a_bag(ring, label, most)

@@ -13,7 +13,7 @@ spec fn urgency_below(ring: [Hopper], gates: u64, age: Int) -> Int {
 
 spec fn urgency_below_in(ring: [Hopper], gates: u64, age: Int, to: Int) -> Int {
   range_list(0, to).sum(i => if i < ring.size and has_bit(gates, i) and ring[i].waited_ms < age {
-    score(ring, ring[i].waited_ms)
+    load_urgency(ring, ring[i].waited_ms)
   } else {
     0
   })
@@ -27,7 +27,7 @@ proof fn one_age_more_in(ring: [Hopper], gates: u64, age: Int, to: Int) {
   require 0 <= to <= ring.size
   claim urgency_below_in(ring, gates, age + 1, to)
     == urgency_below_in(ring, gates, age, to)
-      + loads_aged_in(ring, gates, age, to) * score(ring, age)
+      + loads_aged_in(ring, gates, age, to) * load_urgency(ring, age)
   claim fresher_loads(ring[..to], age) + loads_aged_in(ring, gates, age, to)
     <= fresher_loads(ring[..to], age + 1)
 
@@ -36,7 +36,7 @@ proof fn one_age_more_in(ring: [Hopper], gates: u64, age: Int, to: Int) {
 
 proof fn one_age_more(ring: [Hopper], gates: u64, age: Int) {
   claim urgency_below(ring, gates, age + 1)
-    == urgency_below(ring, gates, age) + loads_aged(ring, gates, age) * score(ring, age)
+    == urgency_below(ring, gates, age) + loads_aged(ring, gates, age) * load_urgency(ring, age)
   claim fresher_loads(ring, age) + loads_aged(ring, gates, age) <= fresher_loads(ring, age + 1)
 
   one_age_more_in(ring, gates, age, ring.size)
@@ -50,13 +50,13 @@ proof fn doubling_outgrows_adding(start: Int, steps: Int, end: Int) {
   if steps > 0 { doubling_outgrows_adding(start, steps - 1, end - 1) }
 }
 
-// One load outscores all the fresher ones together.
-proof fn outscores_fresher(ring: [Hopper], gates: u64, age: Int) {
+// One load is more urgent than all the fresher ones together.
+proof fn outranks_fresher(ring: [Hopper], gates: u64, age: Int) {
   require age >= 0
-  claim 0 <= urgency_below(ring, gates, age) < score(ring, age)
+  claim 0 <= urgency_below(ring, gates, age) < load_urgency(ring, age)
 
   if age > 0 {
-    outscores_fresher(ring, gates, age - 1)
+    outranks_fresher(ring, gates, age - 1)
     one_age_more(ring, gates, age - 1)
     doubling_outgrows_adding(
       fresher_loads(ring, age - 1),
@@ -76,8 +76,8 @@ proof fn keeps_lead(ring: [Hopper], a: u64, b: u64, age: u32, up_to: Int) {
   one_age_more(ring, a, up_to)
   one_age_more(ring, b, up_to)
   if up_to == age {
-    outscores_fresher(ring, a, age)
-    outscores_fresher(ring, b, age)
+    outranks_fresher(ring, a, age)
+    outranks_fresher(ring, b, age)
   } else {
     keeps_lead(ring, a, b, age, up_to - 1)
   }
@@ -98,7 +98,7 @@ pub proof fn urgency_is_bounded(ring: [Hopper], gates: u64) {
   require ring.size <= max_hoppers
   claim 0 <= bag_urgency(ring, gates) < 1 << max_hoppers
 
-  outscores_fresher(ring, gates, 1 << 32)
+  outranks_fresher(ring, gates, 1 << 32)
 }
 
 pub proof fn oldest_load_is_more_urgent(ring: [Hopper], a: u64, b: u64) {
@@ -108,7 +108,7 @@ pub proof fn oldest_load_is_more_urgent(ring: [Hopper], a: u64, b: u64) {
       bag_urgency(ring, a) > bag_urgency(ring, b)
     }
   } by {
-    outscores_fresher(ring, b, ring[i].waited_ms)
+    outranks_fresher(ring, b, ring[i].waited_ms)
     prove bag_urgency(ring, b) == urgency_below(ring, b, ring[i].waited_ms)
   }
 }

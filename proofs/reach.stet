@@ -101,7 +101,7 @@ proof fn halves_find_all(
   require 0 <= middle <= ring.size <= 64, 0 <= hopper < 64, high <= max_weight
   require lists_all(reach.lefts, ring, 0, middle, max_weight)
   require lists_all(reach.rights, ring, middle, ring.size, max_weight)
-  claim reach.finds(hopper, low, high) == is_in_some(ring, hopper, low, high)
+  claim reach.finds(hopper, low, high) == has_a_bag_with(ring, hopper, low, high)
 
   prove every gates: u64 {
     if is_allowed(ring, gates, low, high) and has_bit(gates, hopper) {
@@ -118,7 +118,7 @@ proof fn halves_find_all(
     every right in reach.rights {
       if low <= left.weight + right.weight <= high
           and (has_bit(left.hoppers, hopper) or has_bit(right.hoppers, hopper)) {
-        is_in_some(ring, hopper, low, high)
+        has_a_bag_with(ring, hopper, low, high)
       }
     }
   } by {

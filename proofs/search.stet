@@ -15,18 +15,21 @@ spec fn is_pair_from(pair: Combination, lefts: [Combination], rights: [Combinati
 }
 
 spec fn urgency_in(ring: [Hopper], gates: u64, from: Int, to: Int) -> Int {
-  range_list(from, to)
-    .sum(i => if has_bit(gates, i) and i < ring.size { score(ring, ring[i].waited_ms) } else { 0 })
+  range_list(from, to).sum(i => if has_bit(gates, i) and i < ring.size {
+    load_urgency(ring, ring[i].waited_ms)
+  } else {
+    0
+  })
 }
 
 proof fn one_urgency(ring: [Hopper], index: Int) {
   require 0 <= index < ring.size <= 64
-  claim bag_urgency(ring, u64(1) << index) == score(ring, ring[index].waited_ms)
+  claim bag_urgency(ring, u64(1) << index) == load_urgency(ring, ring[index].waited_ms)
 
   gate = u64(1) << index
   one_gate(ring, index)
   prove urgency_in(ring, gate, 0, index) == 0
-  prove urgency_in(ring, gate, 0, ring.size) == score(ring, ring[index].waited_ms)
+  prove urgency_in(ring, gate, 0, ring.size) == load_urgency(ring, ring[index].waited_ms)
 }
 
 proof fn sum_is_true(
@@ -65,9 +68,10 @@ proof fn load_adds_up(ring: [Hopper], others: [Hopper], hopper: Int, gates: u64,
   require every i in 0..64 { has_bit(gates, i) == (has_bit(rest, i) or i == hopper) }
   claim may_open(ring, gates) == may_open(others, rest)
   claim bag_weight(ring, gates) == bag_weight(others, rest) + ring[hopper].weight_mg
-  claim bag_urgency(ring, gates) == bag_urgency(others, rest) + score(ring, ring[hopper].waited_ms)
+  claim bag_urgency(ring, gates)
+    == bag_urgency(others, rest) + load_urgency(ring, ring[hopper].waited_ms)
 
-  prove every age: u32 { score(others, age) == score(ring, age) }
+  prove every age: u32 { load_urgency(others, age) == load_urgency(ring, age) }
 
   one_gate(ring, hopper)
   one_urgency(ring, hopper)
