@@ -6,8 +6,9 @@ import ./hopper {
 }
 import ./reach { Reach }
 import ./rules {
-  bag_weight, has_a_bag, has_a_bag_with, has_oldest_load, has_waited_longer, is_allowed, may_open,
-  may_top_up, top_up_helps, top_up_score, topped_up_weight,
+  are_good_limits, bag_weight, has_a_bag, has_a_bag_with, has_oldest_load, has_waited_longer,
+  is_allowed, is_good_request, is_good_ring, may_open, may_top_up, top_up_helps, top_up_score,
+  topped_up_weight,
 }
 import ./search
 
@@ -15,6 +16,8 @@ part proofs/dumplings
 
 // A bag may weigh from `label_mg` to `max_mg` milligrams, including both.
 pub data BagLimits { label_mg: i32, max_mg: i32 }
+
+fn BagLimits.are_good(self) -> Bool { 0 < @label_mg <= @max_mg }
 
 pub data Bag {
   // The hoppers to open. Bit i stands for hopper i.
@@ -41,10 +44,12 @@ pub type NoBag =
 // Chooses the hoppers that fill a bag with the least giveaway. If several combinations tie, it
 // takes the one with the oldest load, then the second oldest, and so on.
 export fn pick(ring: [Hopper], limits: BagLimits) -> Bag fails NoBag uses nothing {
+  spec label = limits.label_mg
+  spec most = limits.max_mg
+  spec is_sensible = is_good_request(ring, label, most)
+
   // No bag is under the label weight, or over the maximum.
-  claim if succeeds {
-    limits.label_mg <= bag_weight(ring, result.gates) <= limits.max_mg
-  }
+  claim if succeeds { label <= bag_weight(ring, result.gates) <= most }
 
   // A hopper that's out of service is never opened.
   claim if succeeds { may_open(ring, result.gates) }
@@ -52,7 +57,7 @@ export fn pick(ring: [Hopper], limits: BagLimits) -> Bag fails NoBag uses nothin
   // No other allowed combination would have given away less.
   claim if succeeds {
     every other: u64 {
-      if is_allowed(ring, other, limits.label_mg, limits.max_mg) {
+      if is_allowed(ring, other, label, most) {
         bag_weight(ring, result.gates) <= bag_weight(ring, other)
       }
     }
@@ -67,7 +72,9 @@ export fn pick(ring: [Hopper], limits: BagLimits) -> Bag fails NoBag uses nothin
     }
   }
 
-  // No load that's older than all those in the bag could have gone into one just as light.
+  // No load that's older than all those in the bag could have gone into one just as light. This
+  // follows from the claim above. It's here because it doesn't use `has_waited_longer`, and so
+  // would catch a slip in that.
   claim if succeeds {
     every other: u64 {
       if may_open(ring, other) and has_oldest_load(ring, other, result.gates) {
@@ -76,42 +83,25 @@ export fn pick(ring: [Hopper], limits: BagLimits) -> Bag fails NoBag uses nothin
     }
   }
 
-  // A sensible request gets a bag, unless nothing fits.
-  claim (fails :too_many_hoppers) == (ring.size > 40)
-  claim (fails :bad_limits) == (ring.size <= 40 and not 0 < limits.label_mg <= limits.max_mg)
-  claim if fails :nothing_fits {
-    every gates: u64 { not is_allowed(ring, gates, limits.label_mg, limits.max_mg) }
-  }
+  // It refuses a ring that's too large, and then bad limits.
+  claim (fails :too_many_hoppers) == (not is_good_ring(ring))
+  claim (fails :bad_limits) == (is_good_ring(ring) and not are_good_limits(label, most))
 
   // It's given no hopper to empty, so it never blames one.
   claim not (fails :no_such_hopper) and not (fails :out_of_service)
 
-  // If a bag fits, one is picked, whatever refusals are added later.
-  claim every gates: u64 {
-    if ring.size <= 40
-        and limits.label_mg > 0
-        and is_allowed(ring, gates, limits.label_mg, limits.max_mg) {
-      succeeds
-    }
-  }
-
-  // If nothing fits, it says so, and gives no other reason, which would stop the line.
-  claim if ring.size <= 40
-      and 0 < limits.label_mg <= limits.max_mg
-      and every gates: u64 { not is_allowed(ring, gates, limits.label_mg, limits.max_mg) } {
-    fails :nothing_fits
-  }
+  // In every other case it picks a bag if one fits, and otherwise says so.
+  claim succeeds == (is_sensible and has_a_bag(ring, label, most))
+  claim (fails :nothing_fits) == (is_sensible and not has_a_bag(ring, label, most))
 
   // The excess is what the opened hoppers weigh, less the label weight.
-  claim if succeeds {
-    result.excess_mg == bag_weight(ring, result.gates) - limits.label_mg
-  }
+  claim if succeeds { result.excess_mg == bag_weight(ring, result.gates) - label }
 
   claim never panics
   claim terminates
 
   if ring.size > max_hoppers { fail :too_many_hoppers }
-  if not 0 < limits.label_mg <= limits.max_mg { fail :bad_limits }
+  if not limits.are_good() { fail :bad_limits }
 
   best = search.best_between(ring, limits.label_mg, limits.max_mg) else fail :nothing_fits
   prove every other: u64 {
@@ -133,8 +123,7 @@ export fn pick_emptying(ring: [Hopper], limits: BagLimits, hopper: Int) -> Bag f
     uses nothing {
   spec label = limits.label_mg
   spec most = limits.max_mg
-  spec has_good_ring = ring.size <= 40 and 0 < label <= most
-  spec is_sensible = has_good_ring and 0 <= hopper < ring.size
+  spec is_sensible = is_good_request(ring, label, most) and 0 <= hopper < ring.size
 
   // The bag holds the named hopper's load, and is within the limits.
   claim if succeeds {
@@ -170,9 +159,10 @@ export fn pick_emptying(ring: [Hopper], limits: BagLimits, hopper: Int) -> Bag f
   claim if succeeds { result.excess_mg == bag_weight(ring, result.gates) - label }
 
   // It refuses what a pick refuses, and then a number that isn't in the ring.
-  claim (fails :too_many_hoppers) == (ring.size > 40)
-  claim (fails :bad_limits) == (ring.size <= 40 and not 0 < label <= most)
-  claim (fails :no_such_hopper) == (has_good_ring and not 0 <= hopper < ring.size)
+  claim (fails :too_many_hoppers) == (not is_good_ring(ring))
+  claim (fails :bad_limits) == (is_good_ring(ring) and not are_good_limits(label, most))
+  claim (fails :no_such_hopper)
+    == (is_good_request(ring, label, most) and not 0 <= hopper < ring.size)
 
   // Next it says so if the hopper is out of service, whatever it holds.
   claim (fails :out_of_service) == (is_sensible and not ring[hopper].is_in_service)
@@ -188,7 +178,7 @@ export fn pick_emptying(ring: [Hopper], limits: BagLimits, hopper: Int) -> Bag f
   claim terminates
 
   if ring.size > max_hoppers { fail :too_many_hoppers }
-  if not 0 < limits.label_mg <= limits.max_mg { fail :bad_limits }
+  if not limits.are_good() { fail :bad_limits }
   if not 0 <= hopper < ring.size { fail :no_such_hopper }
   if not ring[hopper].is_in_service { fail :out_of_service }
 
@@ -232,9 +222,8 @@ export fn advise(ring: [Hopper], limits: BagLimits, samples_mg: [i32]) -> TopUp 
     uses nothing {
   spec label = limits.label_mg
   spec most = limits.max_mg
-  spec has_good_ring = ring.size <= 40 and 0 < label <= most
   spec has_good_samples = 1 <= samples_mg.size <= 16 and every sample in samples_mg { sample > 0 }
-  spec is_sensible = has_good_ring and has_good_samples
+  spec is_sensible = is_good_request(ring, label, most) and has_good_samples
 
   // It never names a hopper that's empty or out of service.
   claim if succeeds { may_top_up(ring, result.hopper) }
@@ -272,9 +261,9 @@ export fn advise(ring: [Hopper], limits: BagLimits, samples_mg: [i32]) -> TopUp 
   }
 
   // It refuses what a pick refuses, and then bad samples. Next it says if a bag already fits.
-  claim (fails :too_many_hoppers) == (ring.size > 40)
-  claim (fails :bad_limits) == (ring.size <= 40 and not 0 < label <= most)
-  claim (fails :bad_samples) == (has_good_ring and not has_good_samples)
+  claim (fails :too_many_hoppers) == (not is_good_ring(ring))
+  claim (fails :bad_limits) == (is_good_ring(ring) and not are_good_limits(label, most))
+  claim (fails :bad_samples) == (is_good_request(ring, label, most) and not has_good_samples)
   claim (fails :already_fits) == (is_sensible and has_a_bag(ring, label, most))
 
   // In every other case it answers, and gives no other reason, which would stop the line.
@@ -284,7 +273,7 @@ export fn advise(ring: [Hopper], limits: BagLimits, samples_mg: [i32]) -> TopUp 
   claim terminates
 
   if ring.size > max_hoppers { fail :too_many_hoppers }
-  if not 0 < limits.label_mg <= limits.max_mg { fail :bad_limits }
+  if not limits.are_good() { fail :bad_limits }
   if not 1 <= samples_mg.size <= max_samples or samples_mg.any(sample => sample <= 0) {
     fail :bad_samples
   }

@@ -3,6 +3,15 @@
 
 import ./hopper { Hopper }
 
+pub spec fn is_good_ring(ring: [Hopper]) -> Bool { ring.size <= 40 }
+
+pub spec fn are_good_limits(label_mg: Int, max_mg: Int) -> Bool { 0 < label_mg <= max_mg }
+
+// All three calls refuse any other request, before they look at anything else.
+pub spec fn is_good_request(ring: [Hopper], label_mg: Int, max_mg: Int) -> Bool {
+  is_good_ring(ring) and are_good_limits(label_mg, max_mg)
+}
+
 // What lands in the bag if these gates open.
 pub spec fn bag_weight(ring: [Hopper], gates: u64) -> Int {
   range_list(0, ring.size).sum(i => if has_bit(gates, i) { Int(ring[i].weight_mg) } else { 0 })
