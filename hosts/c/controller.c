@@ -10,11 +10,11 @@ static int64_t waited_ms(const Line *line, int index) {
 
 // Waiting only settles ties, so an awkward load could otherwise sit until it had thawed, and then
 // be packed. So could one in a hopper that's been jammed.
-static void reject_thawed(Line *line, Shift *shift) {
+static void reject_thawed(Line *line, Totals *totals) {
   for (int i = 0; i < HOPPERS; i++) {
     if (!line_is_in_service(line, i) || line_read_scale(line, i) <= 0) continue;
     if (waited_ms(line, i) > THAWED_AFTER_MS) {
-      shift->thawed_mg += line_open_gate(line, i, INTO_REJECT_CHUTE);
+      totals->rejected_thawed_mg += line_open_gate(line, i, INTO_REJECT_CHUTE);
     }
   }
 }
@@ -29,18 +29,19 @@ static void read_ring(const Line *line, dumplings_Hopper ring[HOPPERS]) {
   }
 }
 
-static void fill_bag(Line *line, Shift *shift, dumplings_Bag bag) {
+static void fill_bag(Line *line, Controller *controller, dumplings_Bag bag) {
   for (int i = 0; i < HOPPERS; i++) {
-    if (bag.gates >> i & 1) shift->packed_mg += line_open_gate(line, i, INTO_BAG);
+    if (bag.gates >> i & 1) controller->totals.packed_mg += line_open_gate(line, i, INTO_BAG);
   }
-  shift->bags++;
-  shift->expected_excess_mg += bag.excess_mg;
-  shift->misses_in_a_row = 0;
+  controller->totals.bags++;
+  controller->totals.expected_excess_mg += bag.excess_mg;
+  controller->misses_in_a_row = 0;
 }
 
-// The same loads would never fit, so something has to change. One more dumpling wastes nothing, so
+// The same loads would never fit, so something has to change. One more dumpling loses no food, so
 // that's tried first, and a load is only rejected once that has failed.
-static void recover_blindly(Line *line, Shift *shift, const dumplings_Hopper ring[HOPPERS]) {
+static void recover_blindly(Line *line, Controller *controller,
+                            const dumplings_Hopper ring[HOPPERS]) {
   int lightest = -1, oldest = -1;
   for (int i = 0; i < HOPPERS; i++) {
     if (!ring[i].is_in_service || ring[i].weight_mg <= 0) continue;
@@ -49,14 +50,15 @@ static void recover_blindly(Line *line, Shift *shift, const dumplings_Hopper rin
   }
   if (lightest < 0) return;
 
-  if (shift->misses_in_a_row % MISSES_BEFORE_REJECTING == 0) {
-    shift->cleared_mg += line_open_gate(line, oldest, INTO_REJECT_CHUTE);
+  if (controller->misses_in_a_row % MISSES_BEFORE_REJECTING == 0) {
+    controller->totals.rejected_in_recovery_mg += line_open_gate(line, oldest, INTO_REJECT_CHUTE);
   } else {
     line_drop_dumpling(line, lightest);
   }
 }
 
-static dumplings_TryStatus ask_for_advice(const Shift *shift, const dumplings_Hopper ring[HOPPERS],
+static dumplings_TryStatus ask_for_advice(const Controller *controller,
+                                          const dumplings_Hopper ring[HOPPERS],
                                           dumplings_TopUpOrNoTopUp *advice) {
   // The bag would be filled in the next cycle, so a load that will have thawed by then is no use.
   dumplings_Hopper lasting[HOPPERS];
@@ -68,26 +70,27 @@ static dumplings_TryStatus ask_for_advice(const Shift *shift, const dumplings_Ho
   dumplings_Heap heap = {0};
   dumplings_I32Slice samples = {samples_mg, sizeof samples_mg / sizeof *samples_mg};
   dumplings_TryStatus status = dumplings_try_advise(
-    &heap, (dumplings_HopperSlice){lasting, HOPPERS}, &shift->limits, samples, advice);
+    &heap, (dumplings_HopperSlice){lasting, HOPPERS}, &controller->limits, samples, advice);
   dumplings_free_heap(&heap);
   return status;
 }
 
 // Changes the ring after a miss, so that something may fit. Returns NULL, or why the line has to
 // stop.
-static const char *recover(Line *line, Shift *shift, const dumplings_Hopper ring[HOPPERS]) {
+static const char *recover(Line *line, Controller *controller,
+                           const dumplings_Hopper ring[HOPPERS]) {
   dumplings_TopUpOrNoTopUp advice;
-  dumplings_TryStatus status = ask_for_advice(shift, ring, &advice);
+  dumplings_TryStatus status = ask_for_advice(controller, ring, &advice);
   if (status == dumplings_OUT_OF_MEMORY) return "the top-up advice ran out of memory";
   if (status == dumplings_OUT_OF_STACK) return "the top-up advice ran out of stack";
   if (status != dumplings_RETURNED) return dumplings_stopped();
 
   if (advice.kind == dumplings_TopUpOrNoTopUp_ok) {
     line_drop_dumpling(line, advice.ok.hopper);
-    shift->advised_top_ups++;
-    shift->was_just_advised = true;
+    controller->totals.advised_top_ups++;
+    controller->was_just_advised = true;
   } else if (advice.failed == dumplings_NoTopUp_nothing_helps) {
-    recover_blindly(line, shift, ring);
+    recover_blindly(line, controller, ring);
   } else if (advice.failed == dumplings_NoTopUp_already_fits) {
     return "the top-up advice says that a bag fits, but the picker found none";
   } else if (advice.failed == dumplings_NoTopUp_bad_limits) {
@@ -103,24 +106,24 @@ static const char *recover(Line *line, Shift *shift, const dumplings_Hopper ring
 }
 
 // The settings are wrong, the loads are all alike or the machine needs attention, and more recovery
-// would waste food. Returns the reason to stop. If the line is started again, it gets a whole new run
-// of misses.
-static const char *give_up(Shift *shift, const dumplings_Hopper ring[HOPPERS]) {
-  shift->misses_in_a_row = 0;
+// would only reject more. Returns the reason to stop. If the line is started again, it gets a whole
+// new run of misses.
+static const char *give_up(Controller *controller, const dumplings_Hopper ring[HOPPERS]) {
+  controller->misses_in_a_row = 0;
 
   int in_service = 0;
   for (int i = 0; i < HOPPERS; i++) in_service += ring[i].is_in_service;
-  snprintf(shift->stop_reason, sizeof shift->stop_reason,
+  snprintf(controller->stop_reason, sizeof controller->stop_reason,
            "nothing fitted in %d cycles in a row, with %d of %d hoppers in service",
            MISSES_BEFORE_STOPPING, in_service, HOPPERS);
-  return shift->stop_reason;
+  return controller->stop_reason;
 }
 
-const char *run_cycle(Line *line, Shift *shift) {
-  bool follows_advice = shift->was_just_advised;
-  shift->was_just_advised = false;
+const char *run_cycle(Line *line, Controller *controller) {
+  bool follows_advice = controller->was_just_advised;
+  controller->was_just_advised = false;
 
-  reject_thawed(line, shift);
+  reject_thawed(line, &controller->totals);
   dumplings_Hopper ring[HOPPERS];
   read_ring(line, ring);
 
@@ -128,20 +131,20 @@ const char *run_cycle(Line *line, Shift *shift) {
   dumplings_Heap heap = {0};
   dumplings_BagOrNoBag answer;
   dumplings_TryStatus status =
-    dumplings_try_pick(&heap, (dumplings_HopperSlice){ring, HOPPERS}, &shift->limits, &answer);
+    dumplings_try_pick(&heap, (dumplings_HopperSlice){ring, HOPPERS}, &controller->limits, &answer);
   dumplings_free_heap(&heap);
   if (status == dumplings_OUT_OF_MEMORY) return "the picker ran out of memory";
   if (status == dumplings_OUT_OF_STACK) return "the picker ran out of stack";
   if (status != dumplings_RETURNED) return dumplings_stopped();
 
   if (answer.kind == dumplings_BagOrNoBag_ok) {
-    fill_bag(line, shift, answer.ok);
-    if (follows_advice) shift->bags_after_advice++;
+    fill_bag(line, controller, answer.ok);
+    if (follows_advice) controller->totals.bags_after_advice++;
   } else if (answer.failed == dumplings_NoBag_nothing_fits) {
-    shift->missed_cycles++;
-    shift->misses_in_a_row++;
-    if (shift->misses_in_a_row >= MISSES_BEFORE_STOPPING) return give_up(shift, ring);
-    const char *problem = recover(line, shift, ring);
+    controller->totals.missed_cycles++;
+    controller->misses_in_a_row++;
+    if (controller->misses_in_a_row >= MISSES_BEFORE_STOPPING) return give_up(controller, ring);
+    const char *problem = recover(line, controller, ring);
     if (problem != NULL) return problem;
   } else if (answer.failed == dumplings_NoBag_bad_limits) {
     return "the label weight has to be above zero, and no more than the maximum";
@@ -156,15 +159,17 @@ const char *run_cycle(Line *line, Shift *shift) {
   return NULL;
 }
 
-static int64_t rejected_mg(const Shift *shift) { return shift->thawed_mg + shift->cleared_mg; }
+static int64_t all_rejected_mg(const Totals *totals) {
+  return totals->rejected_thawed_mg + totals->rejected_in_recovery_mg;
+}
 
-const char *check_waste(int hour, const Shift *before, Shift *shift) {
-  int64_t wasted_mg = rejected_mg(shift) - rejected_mg(before);
-  int64_t packed_mg = shift->packed_mg - before->packed_mg;
-  if (wasted_mg * PACKED_PER_REJECTED <= packed_mg) return NULL;
+const char *check_waste(int hour, const Totals *before, Controller *controller) {
+  int64_t rejected_mg = all_rejected_mg(&controller->totals) - all_rejected_mg(before);
+  int64_t packed_mg = controller->totals.packed_mg - before->packed_mg;
+  if (rejected_mg * PACKED_PER_REJECTED <= packed_mg) return NULL;
 
-  snprintf(shift->stop_reason, sizeof shift->stop_reason,
-           "in hour %d it rejected %.1f kg to pack %.1f kg", hour, wasted_mg / 1e6,
+  snprintf(controller->stop_reason, sizeof controller->stop_reason,
+           "in hour %d it rejected %.1f kg to pack %.1f kg", hour, rejected_mg / 1e6,
            packed_mg / 1e6);
-  return shift->stop_reason;
+  return controller->stop_reason;
 }

@@ -12,17 +12,18 @@ static Line line_with_two_loads(int64_t first_waited_ms) {
 static void test_a_load_that_will_last_another_cycle_is_topped_up_on_advice(void) {
   Audit audit = audit_new(line_with_two_loads(119000), usual_limits);
   run_cycles(&audit, 1);
-  EXPECT(spy.topped_up == 1 << 0 && audit.shift.missed_cycles == 1);
-  EXPECT(audit.shift.advised_top_ups == 1 && audit.shift.bags_after_advice == 0);
+  EXPECT(spy.topped_up == 1 << 0 && audit.controller.totals.missed_cycles == 1);
+  EXPECT(audit.controller.totals.advised_top_ups == 1);
+  EXPECT(audit.controller.totals.bags_after_advice == 0);
   run_cycles(&audit, 1);
-  EXPECT(spy.bagged == 3 && audit.shift.bags_after_advice == 1);
+  EXPECT(spy.bagged == 3 && audit.controller.totals.bags_after_advice == 1);
 }
 
 // Hopper 1 is topped up as the lightest, and not for a bag that hopper 0 would have to be in.
 static void test_a_load_that_is_about_to_thaw_is_left_out_of_the_advice(int64_t waited_ms) {
   Audit audit = audit_new(line_with_two_loads(waited_ms), usual_limits);
   run_cycles(&audit, 1);
-  EXPECT(spy.topped_up == 1 << 1 && audit.shift.advised_top_ups == 0);
+  EXPECT(spy.topped_up == 1 << 1 && audit.controller.totals.advised_top_ups == 0);
 }
 
 static void test_a_third_miss_rejects_nothing_if_a_top_up_helps(void) {
@@ -30,7 +31,8 @@ static void test_a_third_miss_rejects_nothing_if_a_top_up_helps(void) {
   line.hoppers[0].jammed_until_ms = line.hoppers[1].jammed_until_ms = 2 * CYCLE_MS;
   Audit audit = audit_new(line, usual_limits);
   run_cycles(&audit, 3);
-  EXPECT(spy.topped_up == 1 << 0 && spy.opened == 0 && audit.shift.advised_top_ups == 1);
+  EXPECT(spy.topped_up == 1 << 0 && spy.opened == 0);
+  EXPECT(audit.controller.totals.advised_top_ups == 1);
 }
 
 // Returns why the line stopped, when this fault spoiled the advice for that miss in a row. The miss
@@ -41,18 +43,20 @@ static const char *expect_advice_to_stop(Fault fault, int miss) {
   set_load(&line, 3, 130000, 120001);
   line.hoppers[2].jammed_until_ms = line.hoppers[3].jammed_until_ms = 0;
   Line before = line;
-  Shift shift = {.limits = usual_limits, .missed_cycles = 100, .misses_in_a_row = miss - 1};
+  Controller controller = {
+    .limits = usual_limits, .totals.missed_cycles = 100, .misses_in_a_row = miss - 1};
 
   spy = (Spy){0};
   advice_fault = fault;
-  const char *problem = run_cycle(&line, &shift);
+  const char *problem = run_cycle(&line, &controller);
   advice_fault = no_fault;
   EXPECT(problem != NULL && *problem != '\0');
   EXPECT(spy.opened == 1 << 3 && spy.bagged == 0 && spy.topped_up == 0 && spy.blocks_held == 0);
   EXPECT(line.fed_mg == before.fed_mg && line.now_ms == before.now_ms);
-  EXPECT(shift.missed_cycles == 101 && shift.misses_in_a_row == miss);
-  EXPECT(shift.thawed_mg == 130000 && shift.cleared_mg == 0 && shift.bags == 0);
-  EXPECT(shift.advised_top_ups == 0 && !shift.was_just_advised);
+  EXPECT(controller.totals.missed_cycles == 101 && controller.misses_in_a_row == miss);
+  EXPECT(controller.totals.rejected_thawed_mg == 130000);
+  EXPECT(controller.totals.rejected_in_recovery_mg == 0 && controller.totals.bags == 0);
+  EXPECT(controller.totals.advised_top_ups == 0 && !controller.was_just_advised);
   return problem;
 }
 
@@ -91,9 +95,9 @@ static void test_a_run_of_misses_carries_on_after_the_advice_stops(void) {
   Audit audit = audit_new(line_with_jams(0, INT64_MAX), usual_limits);
   run_cycles(&audit, 58);
   advice_fault = no_memory;
-  EXPECT(strstr(run_cycle(&audit.line, &audit.shift), "advice") != NULL);
-  EXPECT(strstr(run_cycle(&audit.line, &audit.shift), "nothing fitted in 60 cycles") != NULL);
-  EXPECT(audit.shift.missed_cycles == 60);
+  EXPECT(strstr(run_cycle(&audit.line, &audit.controller), "advice") != NULL);
+  EXPECT(strstr(run_cycle(&audit.line, &audit.controller), "nothing fitted in 60 cycles") != NULL);
+  EXPECT(audit.controller.totals.missed_cycles == 60);
   advice_fault = no_fault;
 }
 
@@ -101,10 +105,11 @@ static void test_a_bag_after_a_stop_did_not_follow_the_advice(void) {
   Audit audit = audit_new(line_with_two_loads(0), usual_limits);
   run_cycles(&audit, 1);
   pick_fault = no_memory;
-  EXPECT(run_cycle(&audit.line, &audit.shift) != NULL);
+  EXPECT(run_cycle(&audit.line, &audit.controller) != NULL);
   pick_fault = no_fault;
-  EXPECT(run_cycle(&audit.line, &audit.shift) == NULL && audit.shift.bags == 1);
-  EXPECT(audit.shift.advised_top_ups == 1 && audit.shift.bags_after_advice == 0);
+  EXPECT(run_cycle(&audit.line, &audit.controller) == NULL && audit.controller.totals.bags == 1);
+  EXPECT(audit.controller.totals.advised_top_ups == 1);
+  EXPECT(audit.controller.totals.bags_after_advice == 0);
 }
 
 int main(void) {

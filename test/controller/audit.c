@@ -117,16 +117,17 @@ static int best_top_up(const Ring *ring, dumplings_BagLimits limits) {
   return -1;
 }
 
-static void check_bag(const Ring *ring, uint64_t gates, Shift *books) {
+static void check_bag(const Ring *ring, uint64_t gates, Audit *audit) {
+  Totals *books = &audit->books;
   int64_t reading_mg = sum(ring->reading_mg, gates), true_mg = sum(ring->true_mg, gates);
-  EXPECT(books->limits.label_mg <= reading_mg && reading_mg <= books->limits.max_mg);
+  EXPECT(audit->limits.label_mg <= reading_mg && reading_mg <= audit->limits.max_mg);
   EXPECT(reading_mg <= true_mg && true_mg < reading_mg + __builtin_popcountll(gates) * 100);
   EXPECT(spy.bagged == gates && spy.topped_up == 0 && spy.advice_calls == 0);
 
   books->bags++;
   books->packed_mg += true_mg;
-  books->expected_excess_mg += reading_mg - books->limits.label_mg;
-  books->misses_in_a_row = 0;
+  books->expected_excess_mg += reading_mg - audit->limits.label_mg;
+  audit->misses_in_a_row = 0;
 }
 
 static int only_one(const Ring *ring, uint64_t hoppers) {
@@ -136,31 +137,32 @@ static int only_one(const Ring *ring, uint64_t hoppers) {
 
 // The gates stay shut, except that every third miss in a row rejects the oldest load if no top-up
 // helps. The 60th changes nothing, and has to stop the line. Returns whether this is that one.
-static bool check_miss(const Ring *ring, uint64_t gates, Shift *books) {
+static bool check_miss(const Ring *ring, uint64_t gates, Audit *audit) {
+  Totals *books = &audit->books;
   EXPECT(spy.bagged == 0);
   books->missed_cycles++;
-  books->misses_in_a_row++;
+  audit->misses_in_a_row++;
 
-  if (books->misses_in_a_row == 60) {
+  if (audit->misses_in_a_row == 60) {
     EXPECT(gates == 0 && spy.topped_up == 0 && spy.advice_calls == 0);
-    books->misses_in_a_row = 0;
+    audit->misses_in_a_row = 0;
     return true;
   }
 
   EXPECT(spy.advice_calls == 1);
-  int advised = IS_BLIND ? -1 : best_top_up(ring, books->limits);
+  int advised = IS_BLIND ? -1 : best_top_up(ring, audit->limits);
   if (advised >= 0) {
     EXPECT(gates == 0 && only_one(ring, spy.topped_up) == advised);
     books->advised_top_ups++;
   } else if (ring->ready == 0) {
     EXPECT(gates == 0 && spy.topped_up == 0);
-  } else if (books->misses_in_a_row % 3 == 0) {
+  } else if (audit->misses_in_a_row % 3 == 0) {
     EXPECT(spy.topped_up == 0);
     int oldest = only_one(ring, gates);
     for (int i = 0; i < HOPPERS; i++) {
       if (has(ring->ready, i)) EXPECT(ring->waited_ms[oldest] >= ring->waited_ms[i]);
     }
-    books->cleared_mg += ring->true_mg[oldest];
+    books->rejected_in_recovery_mg += ring->true_mg[oldest];
   } else {
     EXPECT(gates == 0);
     int lightest = only_one(ring, spy.topped_up);
@@ -186,23 +188,25 @@ static void check_stop(const Ring *ring, const Line *line, const char *problem) 
 }
 
 static void check_totals(const Audit *audit) {
-  const Shift *shift = &audit->shift, *books = &audit->books;
-  EXPECT(shift->limits.label_mg == books->limits.label_mg);
-  EXPECT(shift->limits.max_mg == books->limits.max_mg);
-  EXPECT(shift->bags == books->bags);
-  EXPECT(shift->packed_mg == books->packed_mg);
-  EXPECT(shift->expected_excess_mg == books->expected_excess_mg);
-  EXPECT(shift->missed_cycles == books->missed_cycles);
-  EXPECT(shift->misses_in_a_row == books->misses_in_a_row);
-  EXPECT(shift->advised_top_ups == books->advised_top_ups);
-  EXPECT(shift->bags_after_advice == books->bags_after_advice);
-  EXPECT(shift->thawed_mg == books->thawed_mg);
-  EXPECT(shift->cleared_mg == books->cleared_mg);
+  const Controller *controller = &audit->controller;
+  EXPECT(controller->limits.label_mg == audit->limits.label_mg);
+  EXPECT(controller->limits.max_mg == audit->limits.max_mg);
+  EXPECT(controller->misses_in_a_row == audit->misses_in_a_row);
+
+  const Totals *totals = &controller->totals, *books = &audit->books;
+  EXPECT(totals->bags == books->bags);
+  EXPECT(totals->packed_mg == books->packed_mg);
+  EXPECT(totals->expected_excess_mg == books->expected_excess_mg);
+  EXPECT(totals->missed_cycles == books->missed_cycles);
+  EXPECT(totals->advised_top_ups == books->advised_top_ups);
+  EXPECT(totals->bags_after_advice == books->bags_after_advice);
+  EXPECT(totals->rejected_thawed_mg == books->rejected_thawed_mg);
+  EXPECT(totals->rejected_in_recovery_mg == books->rejected_in_recovery_mg);
   EXPECT(audit->line.bagged_mg == books->packed_mg);
 
   int64_t in_ring_mg = 0;
   for (int i = 0; i < HOPPERS; i++) in_ring_mg += audit->line.hoppers[i].weight_mg;
-  int64_t rejected_mg = books->thawed_mg + books->cleared_mg;
+  int64_t rejected_mg = books->rejected_thawed_mg + books->rejected_in_recovery_mg;
   EXPECT(audit->line.fed_mg == books->packed_mg + rejected_mg + in_ring_mg);
 }
 
@@ -233,7 +237,7 @@ static void follow_loads(const Ring *ring, Audit *audit) {
 }
 
 Audit audit_new(Line line, dumplings_BagLimits limits) {
-  Audit audit = {.line = line, .shift = {.limits = limits}, .books = {.limits = limits}};
+  Audit audit = {.line = line, .controller = {.limits = limits}, .limits = limits};
   audit.portions = line.portions;
   for (int i = 0; i < HOPPERS; i++) audit.waited_ms[i] = line.now_ms - line.hoppers[i].filled_at_ms;
   return audit;
@@ -250,26 +254,26 @@ Audit audit_start_shift(uint64_t seed, Portions portions, dumplings_BagLimits li
 const char *audit_cycle(Audit *audit) {
   Ring ring = look_at_ring(audit);
   spy = (Spy){0};
-  const char *problem = run_cycle(&audit->line, &audit->shift);
+  const char *problem = run_cycle(&audit->line, &audit->controller);
   EXPECT(!spy.has_repeated && spy.blocks_held == 0);
 
   // Each thawed load is rejected, and no gate opens on a hopper that's jammed or empty.
   EXPECT((spy.opened & ~ring.ready) == ring.thawed);
-  audit->books.thawed_mg += sum(ring.true_mg, ring.thawed);
+  audit->books.rejected_thawed_mg += sum(ring.true_mg, ring.thawed);
 
   uint64_t gates = spy.opened & ring.ready;
-  uint64_t best = best_gates(&ring, audit->books.limits);
+  uint64_t best = best_gates(&ring, audit->limits);
   int64_t advised_before = audit->books.advised_top_ups;
   bool must_stop = false;
   if (best != 0) {
     EXPECT(sum(ring.reading_mg, gates) == sum(ring.reading_mg, best));
     EXPECT(!has_waited_longer(&ring, best, gates));
-    check_bag(&ring, gates, &audit->books);
-    audit->books.bags_after_advice += audit->books.was_just_advised;
+    check_bag(&ring, gates, audit);
+    audit->books.bags_after_advice += audit->was_just_advised;
   } else {
-    must_stop = check_miss(&ring, gates, &audit->books);
+    must_stop = check_miss(&ring, gates, audit);
   }
-  audit->books.was_just_advised = audit->books.advised_top_ups > advised_before;
+  audit->was_just_advised = audit->books.advised_top_ups > advised_before;
 
   EXPECT((problem != NULL) == must_stop);
   check_totals(audit);

@@ -1,13 +1,19 @@
-// Runs the controller, and checks each cycle against the rules in NOTES.md. It times the loads and
-// keeps the books by itself, and takes its numbers from NOTES.md and not from the code it judges.
+// Runs the controller, and checks each cycle against the rules in README.md and NOTES.md. It times
+// the loads and keeps the books by itself, and takes its numbers from those rules and not from the
+// code it judges.
 #pragma once
 #include "controller.h"
 
 typedef struct {
   Line line;
-  Shift shift;  // The controller's totals.
-  Shift books;  // What they should be, going by the gates that opened and the true weights.
+  Controller controller;
+
+  // The audit's own copies of the settings, and its own account of all that the controller keeps.
+  dumplings_BagLimits limits;
   Portions portions;
+  Totals books;  // Going by the gates that opened and the true weights.
+  int64_t misses_in_a_row;
+  bool was_just_advised;
   int64_t waited_ms[HOPPERS];
 } Audit;
 

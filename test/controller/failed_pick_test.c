@@ -3,12 +3,12 @@
 
 // Returns why the line stopped, which it has to do with its gates shut and nothing booked.
 static const char *expect_stop(Line line, dumplings_BagLimits limits) {
-  Shift shift = {.limits = limits};
+  Controller controller = {.limits = limits};
   spy = (Spy){0};
-  const char *problem = run_cycle(&line, &shift);
+  const char *problem = run_cycle(&line, &controller);
   EXPECT(problem != NULL);
   EXPECT(spy.opened == 0 && spy.topped_up == 0 && spy.blocks_held == 0);
-  EXPECT(memcmp(&shift, &(Shift){.limits = limits}, sizeof shift) == 0);
+  EXPECT(memcmp(&controller, &(Controller){.limits = limits}, sizeof controller) == 0);
   return problem;
 }
 
@@ -50,7 +50,7 @@ static void test_a_pick_that_stops_stops_the_line(dumplings_TryStatus status, co
   pick_fault = no_fault;
   Audit audit = audit_new(line, usual_limits);
   audit_cycle(&audit);
-  EXPECT(audit.shift.bags == 1);
+  EXPECT(audit.controller.totals.bags == 1);
 }
 
 int main(void) {

@@ -11,13 +11,13 @@ static void test_two_hoppers_recover_59_times_and_then_stop_the_line(void) {
   }
   EXPECT(top_ups == 40 && rejects == 19);
   expect_next_cycle_to_stop(&audit, "with 2 of 14 hoppers in service");
-  EXPECT(spy.opened == 0 && spy.topped_up == 0 && audit.shift.missed_cycles == 60);
+  EXPECT(spy.opened == 0 && spy.topped_up == 0 && audit.controller.totals.missed_cycles == 60);
 }
 
 static void test_a_bag_that_fits_in_the_60th_cycle_is_packed(void) {
   Audit audit = audit_new(line_with_jams(0, 59 * CYCLE_MS), usual_limits);
   run_cycles(&audit, 60);
-  EXPECT(audit.shift.bags == 1 && audit.shift.packed_mg == 500000);
+  EXPECT(audit.controller.totals.bags == 1 && audit.controller.totals.packed_mg == 500000);
   run_cycles(&audit, 60);
 }
 
@@ -25,7 +25,8 @@ static void test_cycles_with_no_hopper_in_service_count(void) {
   Audit audit = audit_new(line_with_jams(0, 60 * CYCLE_MS), usual_limits);
   run_cycles(&audit, 59);
   expect_next_cycle_to_stop(&audit, "with 0 of 14 hoppers in service");
-  EXPECT(audit.shift.cleared_mg == 0 && audit.shift.thawed_mg == 0);
+  EXPECT(audit.controller.totals.rejected_in_recovery_mg == 0);
+  EXPECT(audit.controller.totals.rejected_thawed_mg == 0);
 }
 
 static void test_a_line_that_is_run_again_gets_60_more_cycles(void) {
@@ -34,7 +35,7 @@ static void test_a_line_that_is_run_again_gets_60_more_cycles(void) {
     run_cycles(&audit, 59);
     expect_next_cycle_to_stop(&audit, "with 0 of 14 hoppers in service");
   }
-  EXPECT(audit.shift.missed_cycles == 120);
+  EXPECT(audit.controller.totals.missed_cycles == 120);
 }
 
 // Two hoppers come back just then, one empty and one thawed. Both count, and neither is refilled.
@@ -46,7 +47,7 @@ static void test_the_60th_miss_rejects_a_thawed_load_and_refills_nothing(void) {
   Audit audit = audit_new(line, usual_limits);
   run_cycles(&audit, 59);
   expect_next_cycle_to_stop(&audit, "with 2 of 14 hoppers in service");
-  EXPECT(spy.opened == 1 << 3 && audit.shift.thawed_mg == 130000);
+  EXPECT(spy.opened == 1 << 3 && audit.controller.totals.rejected_thawed_mg == 130000);
   EXPECT(audit.line.fed_mg == line.fed_mg);
 }
 
@@ -55,7 +56,7 @@ static void test_a_run_of_misses_carries_on_after_another_stop(void) {
   Audit audit = audit_new(line_with_jams(0, INT64_MAX), usual_limits);
   run_cycles(&audit, 59);
   pick_fault = no_memory;
-  const char *problem = run_cycle(&audit.line, &audit.shift);
+  const char *problem = run_cycle(&audit.line, &audit.controller);
   EXPECT(problem != NULL && strcmp(problem, "the picker ran out of memory") == 0);
   pick_fault = no_fault;
   expect_next_cycle_to_stop(&audit, "nothing fitted in 60 cycles in a row");

@@ -23,7 +23,7 @@ static void test_refills_span_the_portions(Portions portions) {
       has_most |= audit.line.hoppers[i].dumplings == portions.most;
     }
   }
-  EXPECT(has_fewest && has_most && audit.shift.missed_cycles == 0);
+  EXPECT(has_fewest && has_most && audit.controller.totals.missed_cycles == 0);
 }
 
 int main(void) {

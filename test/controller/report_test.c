@@ -42,18 +42,18 @@ int main(int argc, char **argv) {
   Portions portions =
     argc > 4 ? (Portions){atoi(argv[4]), atoi(argv[5])} : default_portions(label_g);
   Audit audit = audit_start_shift(strtoull(argv[3], NULL, 10), portions, limits);
-  const Shift *books = &audit.books;
+  const Totals *books = &audit.books;
 
   printf("Portions of %d to %d dumplings.\n", portions.fewest, portions.most);
   puts("Hour   Bags  Missed   Given away");
   Tally hour = {0}, all = {0};
   const char *problem = NULL;
   for (int cycle = 1; cycle <= cycles && problem == NULL; cycle++) {
-    Shift before = *books;
+    Totals before = *books;
     problem = audit_cycle(&audit);
     int64_t bag_mg = books->packed_mg - before.packed_mg;
-    int64_t rejected_mg =
-      (books->thawed_mg - before.thawed_mg) + (books->cleared_mg - before.cleared_mg);
+    int64_t rejected_mg = (books->rejected_thawed_mg - before.rejected_thawed_mg) +
+                          (books->rejected_in_recovery_mg - before.rejected_in_recovery_mg);
     count_cycle(&hour, bag_mg, rejected_mg, limits.label_mg);
     count_cycle(&all, bag_mg, rejected_mg, limits.label_mg);
     if (cycle % 3600 == 0 && problem == NULL) {
@@ -75,6 +75,6 @@ int main(int argc, char **argv) {
   printf("Topped up %lld times on advice, and a bag followed %lld times.\n",
          (long long)books->advised_top_ups, (long long)books->bags_after_advice);
   printf("Rejected %.2f kg to get going again, and %.2f kg that had thawed.\n",
-         kilograms(books->cleared_mg), kilograms(books->thawed_mg));
+         kilograms(books->rejected_in_recovery_mg), kilograms(books->rejected_thawed_mg));
   if (problem != NULL) fprintf(stderr, "The line stopped with its gates shut: %s\n", problem);
 }

@@ -11,10 +11,10 @@ Spy spy;
 Fault pick_fault = {.good_calls = GOOD_PICKS, .status = dumplings_OUT_OF_MEMORY};
 Fault advice_fault = {.good_calls = INT64_MAX};
 
-const char *ignore_waste(int hour, const Shift *before, Shift *shift) {
+const char *ignore_waste(int hour, const Totals *before, Controller *controller) {
   (void)hour;
   (void)before;
-  (void)shift;
+  (void)controller;
   return NULL;
 }
 

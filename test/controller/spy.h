@@ -41,7 +41,7 @@ static const Fault no_memory = {.good_calls = 0, .status = dumplings_OUT_OF_MEMO
 extern Spy spy;
 extern Fault pick_fault, advice_fault;
 
-const char *ignore_waste(int hour, const Shift *before, Shift *shift);
+const char *ignore_waste(int hour, const Totals *before, Controller *controller);
 int32_t spy_open_gate(Line *line, int index, Destination destination);
 void spy_drop_dumpling(Line *line, int index);
 dumplings_TryStatus spy_try_pick(dumplings_Heap *heap, dumplings_HopperSlice ring,

@@ -7,7 +7,8 @@ static void test_a_load_may_wait_two_minutes_and_no_longer(void) {
   set_load(&line, 3, 500000, 120001);
   Audit audit = audit_new(line, usual_limits);
   audit_cycle(&audit);
-  EXPECT(audit.shift.packed_mg == 505000 && audit.shift.thawed_mg == 500000);
+  EXPECT(audit.controller.totals.packed_mg == 505000);
+  EXPECT(audit.controller.totals.rejected_thawed_mg == 500000);
 }
 
 // One more dumpling makes this load a bag, but by then the rest of it has thawed.
@@ -18,7 +19,7 @@ static void test_a_top_up_does_not_make_a_load_fresh(void) {
   audit_cycle(&audit);
   EXPECT(spy.topped_up == 1 << 5);
   audit_cycle(&audit);
-  EXPECT(audit.shift.bags == 0 && audit.shift.thawed_mg > 500000);
+  EXPECT(audit.controller.totals.bags == 0 && audit.controller.totals.rejected_thawed_mg > 500000);
 }
 
 // Any five loads would make a perfect bag. The jam stops the line twice, which takes no time.
@@ -27,9 +28,11 @@ static void test_loads_that_thawed_in_a_jam_are_not_packed(void) {
   Line line = line_with_equal_loads(100000);
   for (int i = 0; i < HOPPERS; i++) line.hoppers[i].jammed_until_ms = JAMMED_CYCLES * CYCLE_MS;
   Audit audit = audit_new(line, usual_limits);
-  EXPECT(run_through_stops(&audit, JAMMED_CYCLES + 2) == 2 && audit.shift.thawed_mg == 0);
+  EXPECT(run_through_stops(&audit, JAMMED_CYCLES + 2) == 2);
+  EXPECT(audit.controller.totals.rejected_thawed_mg == 0);
   run_cycles(&audit, 1);
-  EXPECT(audit.shift.bags == 0 && audit.shift.thawed_mg == HOPPERS * 100000);
+  EXPECT(audit.controller.totals.bags == 0);
+  EXPECT(audit.controller.totals.rejected_thawed_mg == HOPPERS * 100000);
 }
 
 // The other hoppers keep the line going, and the jammed load would make a perfect bag by itself.
@@ -41,9 +44,10 @@ static void test_a_load_thaws_in_a_jam_while_the_line_packs(void) {
     line.hoppers[jammed].jammed_until_ms = JAMMED_CYCLES * CYCLE_MS;
     Audit audit = audit_new(line, usual_limits);
     run_cycles(&audit, JAMMED_CYCLES);
-    EXPECT(audit.shift.bags > 0 && audit.shift.thawed_mg == 0);
+    EXPECT(audit.controller.totals.bags > 0 && audit.controller.totals.rejected_thawed_mg == 0);
     audit_cycle(&audit);
-    EXPECT((spy.opened & ~spy.bagged) == UINT64_C(1) << jammed && audit.shift.thawed_mg == 500000);
+    EXPECT((spy.opened & ~spy.bagged) == UINT64_C(1) << jammed);
+    EXPECT(audit.controller.totals.rejected_thawed_mg == 500000);
   }
 }
 
@@ -60,17 +64,18 @@ static void test_a_thawed_load_stays_out_of_the_bag(void) {
   set_load(&line, 3, 130000, 120001);
   Audit audit = audit_new(line, usual_limits);
   audit_cycle(&audit);
-  EXPECT(audit.shift.bags == 1 && audit.line.bagged_mg == 500000);
+  EXPECT(audit.controller.totals.bags == 1 && audit.line.bagged_mg == 500000);
 }
 
 // Thawed loads are rejected before the pick, so a cycle that stops may already have done that.
 static void test_a_cycle_that_stops_keeps_thawed_loads_out_of_the_bag(void) {
   Line line = line_with_equal_loads(100000);
   set_load(&line, 3, 130000, 120001);
-  Shift shift = {.limits = {.label_mg = 500000, .max_mg = 499999}};
+  Controller controller = {.limits = {.label_mg = 500000, .max_mg = 499999}};
   spy = (Spy){0};
-  EXPECT(run_cycle(&line, &shift) != NULL);
-  EXPECT(spy.opened == 1 << 3 && shift.thawed_mg == 130000 && line.bagged_mg == 0);
+  EXPECT(run_cycle(&line, &controller) != NULL);
+  EXPECT(spy.opened == 1 << 3 && controller.totals.rejected_thawed_mg == 130000);
+  EXPECT(line.bagged_mg == 0);
 }
 
 int main(void) {

@@ -7,7 +7,7 @@ static void test_whole_shifts(dumplings_BagLimits limits, Portions portions) {
   for (uint64_t seed = 1; seed <= 10; seed++) {
     Audit audit = audit_start_shift(seed, portions, limits);
     run_cycles(&audit, CYCLES);
-    EXPECT(audit.shift.bags > CYCLES * 95 / 100);
+    EXPECT(audit.controller.totals.bags > CYCLES * 95 / 100);
   }
 }
 
@@ -17,7 +17,7 @@ static void test_a_whole_shift_that_keeps_stopping(int label_g, int max_g, uint6
   dumplings_BagLimits limits = {.label_mg = label_g * 1000, .max_mg = max_g * 1000};
   Audit audit = audit_start_shift(seed, portions, limits);
   EXPECT(run_through_stops(&audit, CYCLES) > 0);
-  EXPECT(audit.shift.missed_cycles > CYCLES / 2);
+  EXPECT(audit.controller.totals.missed_cycles > CYCLES / 2);
 }
 
 int main(void) {

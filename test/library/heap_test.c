@@ -74,8 +74,8 @@ static void release(void *context, void *block) {
   free(block);
 }
 
-// Memory runs out at each block that the call asks for, in turn. Nothing may leak, and the next call
-// has to work, whichever it is.
+// Memory runs out at each block that the call asks for, in turn. Nothing may leak, and the next
+// call has to work, whichever it is.
 static void test_carrying_on_wherever_memory_runs_out(Example *starved, Example *next) {
   for (int blocks = 0;; blocks++) {
     blocks_left = blocks;
