@@ -29,6 +29,71 @@ static void read_ring(const Line *line, dumplings_Hopper ring[HOPPERS]) {
   }
 }
 
+// The library is called in its `try` form, which reports a lack of memory where the plain one would
+// abort the controller. Returns NULL if such a call returned, or else why the line has to stop.
+static const char *check_status(dumplings_TryStatus status, const char *if_out_of_memory,
+                                const char *if_out_of_stack) {
+  switch (status) {
+    case dumplings_RETURNED: return NULL;
+    case dumplings_OUT_OF_MEMORY: return if_out_of_memory;
+    case dumplings_OUT_OF_STACK: return if_out_of_stack;
+    default: return dumplings_stopped();
+  }
+}
+
+// Returns NULL if the answer is a bag or that nothing fits, and otherwise why the line has to stop.
+static const char *ask_for_bag(const dumplings_Hopper ring[HOPPERS],
+                               const dumplings_BagLimits *limits, dumplings_BagOrNoBag *answer) {
+  dumplings_Heap heap = {0};
+  dumplings_TryStatus status =
+    dumplings_try_pick(&heap, (dumplings_HopperSlice){ring, HOPPERS}, limits, answer);
+  dumplings_free_heap(&heap);
+  const char *problem =
+    check_status(status, "the picker ran out of memory", "the picker ran out of stack");
+  if (problem != NULL || answer->kind == dumplings_BagOrNoBag_ok) return problem;
+
+  switch (answer->failed) {
+    case dumplings_NoBag_nothing_fits:
+      return NULL;
+    case dumplings_NoBag_bad_limits:
+      return "the label weight has to be above zero, and no more than the maximum";
+    case dumplings_NoBag_too_many_hoppers:
+      return "the ring has too many hoppers";
+    default:
+      return "the picker refused, for a reason that this controller doesn't know";
+  }
+}
+
+// Returns NULL if the answer is a hopper or that no top-up helps, and otherwise why the line has to
+// stop.
+static const char *ask_for_advice(const dumplings_Hopper ring[HOPPERS],
+                                  const dumplings_BagLimits *limits,
+                                  dumplings_TopUpOrNoTopUp *answer) {
+  dumplings_Heap heap = {0};
+  dumplings_I32Slice samples = {samples_mg, sizeof samples_mg / sizeof *samples_mg};
+  dumplings_TryStatus status =
+    dumplings_try_advise(&heap, (dumplings_HopperSlice){ring, HOPPERS}, limits, samples, answer);
+  dumplings_free_heap(&heap);
+  const char *problem = check_status(status, "the top-up advice ran out of memory",
+                                     "the top-up advice ran out of stack");
+  if (problem != NULL || answer->kind == dumplings_TopUpOrNoTopUp_ok) return problem;
+
+  switch (answer->failed) {
+    case dumplings_NoTopUp_nothing_helps:
+      return NULL;
+    case dumplings_NoTopUp_already_fits:
+      return "the top-up advice says that a bag fits, but the picker found none";
+    case dumplings_NoTopUp_bad_limits:
+      return "the top-up advice refused the label weight and the maximum";
+    case dumplings_NoTopUp_too_many_hoppers:
+      return "the top-up advice refused the ring for having too many hoppers";
+    case dumplings_NoTopUp_bad_samples:
+      return "the top-up advice refused the sample weights";
+    default:
+      return "the top-up advice refused, for a reason that this controller doesn't know";
+  }
+}
+
 static void fill_bag(Line *line, Controller *controller, dumplings_Bag bag) {
   for (int i = 0; i < HOPPERS; i++) {
     if (bag.gates >> i & 1) controller->totals.packed_mg += line_open_gate(line, i, INTO_BAG);
@@ -57,9 +122,10 @@ static void recover_blindly(Line *line, Controller *controller,
   }
 }
 
-static dumplings_TryStatus ask_for_advice(const Controller *controller,
-                                          const dumplings_Hopper ring[HOPPERS],
-                                          dumplings_TopUpOrNoTopUp *advice) {
+// Changes the ring after a miss, so that something may fit. Returns NULL, or why the line has to
+// stop.
+static const char *recover(Line *line, Controller *controller,
+                           const dumplings_Hopper ring[HOPPERS]) {
   // The bag would be filled in the next cycle, so a load that will have thawed by then is no use.
   dumplings_Hopper lasting[HOPPERS];
   for (int i = 0; i < HOPPERS; i++) {
@@ -67,40 +133,16 @@ static dumplings_TryStatus ask_for_advice(const Controller *controller,
     if (ring[i].waited_ms > THAWED_AFTER_MS - CYCLE_MS) lasting[i].is_in_service = false;
   }
 
-  dumplings_Heap heap = {0};
-  dumplings_I32Slice samples = {samples_mg, sizeof samples_mg / sizeof *samples_mg};
-  dumplings_TryStatus status = dumplings_try_advise(
-    &heap, (dumplings_HopperSlice){lasting, HOPPERS}, &controller->limits, samples, advice);
-  dumplings_free_heap(&heap);
-  return status;
-}
-
-// Changes the ring after a miss, so that something may fit. Returns NULL, or why the line has to
-// stop.
-static const char *recover(Line *line, Controller *controller,
-                           const dumplings_Hopper ring[HOPPERS]) {
   dumplings_TopUpOrNoTopUp advice;
-  dumplings_TryStatus status = ask_for_advice(controller, ring, &advice);
-  if (status == dumplings_OUT_OF_MEMORY) return "the top-up advice ran out of memory";
-  if (status == dumplings_OUT_OF_STACK) return "the top-up advice ran out of stack";
-  if (status != dumplings_RETURNED) return dumplings_stopped();
+  const char *problem = ask_for_advice(lasting, &controller->limits, &advice);
+  if (problem != NULL) return problem;
 
   if (advice.kind == dumplings_TopUpOrNoTopUp_ok) {
     line_drop_dumpling(line, advice.ok.hopper);
     controller->totals.advised_top_ups++;
     controller->was_just_advised = true;
-  } else if (advice.failed == dumplings_NoTopUp_nothing_helps) {
-    recover_blindly(line, controller, ring);
-  } else if (advice.failed == dumplings_NoTopUp_already_fits) {
-    return "the top-up advice says that a bag fits, but the picker found none";
-  } else if (advice.failed == dumplings_NoTopUp_bad_limits) {
-    return "the top-up advice refused the label weight and the maximum";
-  } else if (advice.failed == dumplings_NoTopUp_too_many_hoppers) {
-    return "the top-up advice refused the ring for having too many hoppers";
-  } else if (advice.failed == dumplings_NoTopUp_bad_samples) {
-    return "the top-up advice refused the sample weights";
   } else {
-    return "the top-up advice refused, for a reason that this controller doesn't know";
+    recover_blindly(line, controller, ring);
   }
   return NULL;
 }
@@ -119,6 +161,16 @@ static const char *give_up(Controller *controller, const dumplings_Hopper ring[H
   return controller->stop_reason;
 }
 
+// Books a cycle in which nothing fits, and then recovers or gives up. Returns NULL, or why the line
+// has to stop.
+static const char *handle_miss(Line *line, Controller *controller,
+                               const dumplings_Hopper ring[HOPPERS]) {
+  controller->totals.missed_cycles++;
+  controller->misses_in_a_row++;
+  if (controller->misses_in_a_row >= MISSES_BEFORE_STOPPING) return give_up(controller, ring);
+  return recover(line, controller, ring);
+}
+
 const char *run_cycle(Line *line, Controller *controller) {
   bool follows_advice = controller->was_just_advised;
   controller->was_just_advised = false;
@@ -127,31 +179,16 @@ const char *run_cycle(Line *line, Controller *controller) {
   dumplings_Hopper ring[HOPPERS];
   read_ring(line, ring);
 
-  // The `try` form reports a lack of memory, where the plain one would abort the controller.
-  dumplings_Heap heap = {0};
   dumplings_BagOrNoBag answer;
-  dumplings_TryStatus status =
-    dumplings_try_pick(&heap, (dumplings_HopperSlice){ring, HOPPERS}, &controller->limits, &answer);
-  dumplings_free_heap(&heap);
-  if (status == dumplings_OUT_OF_MEMORY) return "the picker ran out of memory";
-  if (status == dumplings_OUT_OF_STACK) return "the picker ran out of stack";
-  if (status != dumplings_RETURNED) return dumplings_stopped();
+  const char *problem = ask_for_bag(ring, &controller->limits, &answer);
+  if (problem != NULL) return problem;
 
   if (answer.kind == dumplings_BagOrNoBag_ok) {
     fill_bag(line, controller, answer.ok);
     if (follows_advice) controller->totals.bags_after_advice++;
-  } else if (answer.failed == dumplings_NoBag_nothing_fits) {
-    controller->totals.missed_cycles++;
-    controller->misses_in_a_row++;
-    if (controller->misses_in_a_row >= MISSES_BEFORE_STOPPING) return give_up(controller, ring);
-    const char *problem = recover(line, controller, ring);
-    if (problem != NULL) return problem;
-  } else if (answer.failed == dumplings_NoBag_bad_limits) {
-    return "the label weight has to be above zero, and no more than the maximum";
-  } else if (answer.failed == dumplings_NoBag_too_many_hoppers) {
-    return "the ring has too many hoppers";
   } else {
-    return "the picker refused, for a reason that this controller doesn't know";
+    problem = handle_miss(line, controller, ring);
+    if (problem != NULL) return problem;
   }
 
   line_refill(line);
