@@ -5,7 +5,14 @@
 #include <stdlib.h>
 #include "controller.h"
 
-enum { HOURS = 8, CYCLES_PER_HOUR = 3600000 / CYCLE_MS, MAX_SET_PORTION = 1000 };
+enum { HOURS = 8, CYCLES_PER_HOUR = 3600000 / CYCLE_MS };
+enum { MAX_GRAMS = INT32_MAX / 1000, MAX_SET_PORTION = 1000 };
+
+typedef struct {
+  dumplings_BagLimits limits;
+  uint64_t seed;
+  Portions portions;
+} Settings;
 
 static bool parse_number(const char *text, long long low, long long high, long long *number) {
   char *end;
@@ -14,8 +21,49 @@ static bool parse_number(const char *text, long long low, long long high, long l
   return errno == 0 && end != text && *end == '\0' && low <= *number && *number <= high;
 }
 
+// Returns false if the arguments aren't as `print_usage` says.
+static bool parse_settings(int argc, char **argv, Settings *settings) {
+  bool has_limits = argc > 1, has_seed = argc > 3, has_portions = argc > 4;
+  bool has_half_a_pair = argc == 2 || argc == 5;
+  if (has_half_a_pair || argc > 6) return false;
+
+  long long label_g = 500, max_g = 510;
+  if (has_limits) {
+    if (!parse_number(argv[1], 1, MAX_GRAMS, &label_g)) return false;
+    if (!parse_number(argv[2], label_g, MAX_GRAMS, &max_g)) return false;
+  }
+  settings->limits.label_mg = (int32_t)label_g * 1000;
+  settings->limits.max_mg = (int32_t)max_g * 1000;
+
+  long long seed = 1;
+  if (has_seed && !parse_number(argv[3], 0, INT64_MAX, &seed)) return false;
+  settings->seed = (uint64_t)seed;
+
+  settings->portions = default_portions((int32_t)label_g);
+  if (has_portions) {
+    long long fewest, most;
+    if (!parse_number(argv[4], 1, MAX_SET_PORTION, &fewest)) return false;
+    if (!parse_number(argv[5], fewest, MAX_SET_PORTION, &most)) return false;
+    settings->portions = (Portions){.fewest = (int32_t)fewest, .most = (int32_t)most};
+  }
+  return true;
+}
+
+static void print_usage(void) {
+  fprintf(stderr, "usage: shift [LABEL_GRAMS MAX_GRAMS [SEED [FEWEST MOST]]]\n");
+  fprintf(stderr, "These are whole numbers, with 1 <= LABEL_GRAMS <= MAX_GRAMS <= %d.\n",
+          MAX_GRAMS);
+  fprintf(stderr, "A portion is FEWEST to MOST dumplings, with 1 <= FEWEST <= MOST <= %d.\n",
+          MAX_SET_PORTION);
+}
+
 static int64_t giveaway_mg(const Totals *totals, int32_t label_mg) {
   return totals->packed_mg - totals->bags * label_mg;
+}
+
+static void print_heading(Portions portions) {
+  printf("Portions of %" PRId32 " to %" PRId32 " dumplings.\n", portions.fewest, portions.most);
+  printf("Hour   Bags  Missed   Given away\n");
 }
 
 static void print_hour(int hour, const Totals *before, const Totals *after, int32_t label_mg) {
@@ -49,40 +97,37 @@ static int end_shift(const Controller *controller, const char *problem) {
   return is_written && problem == NULL ? 0 : 1;
 }
 
-int main(int argc, char **argv) {
-  long long label_g = 500, max_g = 510, seed = 1, fewest = 0, most = 0;
-  if (argc == 2 || argc == 5 || argc > 6 ||
-      (argc > 2 && !parse_number(argv[1], 1, INT32_MAX / 1000, &label_g)) ||
-      (argc > 2 && !parse_number(argv[2], label_g, INT32_MAX / 1000, &max_g)) ||
-      (argc > 3 && !parse_number(argv[3], 0, INT64_MAX, &seed)) ||
-      (argc > 5 && !parse_number(argv[4], 1, MAX_SET_PORTION, &fewest)) ||
-      (argc > 5 && !parse_number(argv[5], fewest, MAX_SET_PORTION, &most))) {
-    fprintf(stderr, "usage: shift [LABEL_GRAMS MAX_GRAMS [SEED [FEWEST MOST]]]\n");
-    fprintf(stderr, "These are whole numbers, with 1 <= LABEL_GRAMS <= MAX_GRAMS <= %d.\n",
-            INT32_MAX / 1000);
-    fprintf(stderr, "A portion is FEWEST to MOST dumplings, with 1 <= FEWEST <= MOST <= %d.\n",
-            MAX_SET_PORTION);
-    return 2;
+// Runs an hour's cycles, and prints its row if they all ran. Returns NULL, or why the line has to
+// stop.
+static const char *run_hour(int hour, Line *line, Controller *controller) {
+  Totals before = controller->totals;
+  for (int cycle = 0; cycle < CYCLES_PER_HOUR; cycle++) {
+    const char *problem = run_cycle(line, controller);
+    if (problem != NULL) return problem;
   }
+  print_hour(hour, &before, &controller->totals, controller->limits.label_mg);
+  return check_waste(hour, &before, controller);
+}
 
-  Portions portions =
-    argc > 5 ? (Portions){(int32_t)fewest, (int32_t)most} : default_portions((int32_t)label_g);
-  Line line = line_new((uint64_t)seed, portions);
-  Controller controller = {
-    .limits = {.label_mg = (int32_t)label_g * 1000, .max_mg = (int32_t)max_g * 1000}};
+// Returns the exit status.
+static int run_shift(Settings settings) {
+  Line line = line_new(settings.seed, settings.portions);
+  Controller controller = {.limits = settings.limits};
   line_refill(&line);
 
-  printf("Portions of %" PRId32 " to %" PRId32 " dumplings.\n", portions.fewest, portions.most);
-  printf("Hour   Bags  Missed   Given away\n");
-  for (int hour = 1; hour <= HOURS; hour++) {
-    Totals before = controller.totals;
-    for (int cycle = 0; cycle < CYCLES_PER_HOUR; cycle++) {
-      const char *problem = run_cycle(&line, &controller);
-      if (problem != NULL) return end_shift(&controller, problem);
-    }
-    print_hour(hour, &before, &controller.totals, controller.limits.label_mg);
-    const char *problem = check_waste(hour, &before, &controller);
-    if (problem != NULL) return end_shift(&controller, problem);
+  print_heading(settings.portions);
+  const char *problem = NULL;
+  for (int hour = 1; hour <= HOURS && problem == NULL; hour++) {
+    problem = run_hour(hour, &line, &controller);
   }
-  return end_shift(&controller, NULL);
+  return end_shift(&controller, problem);
+}
+
+int main(int argc, char **argv) {
+  Settings settings;
+  if (!parse_settings(argc, argv, &settings)) {
+    print_usage();
+    return 2;
+  }
+  return run_shift(settings);
 }
