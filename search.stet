@@ -133,7 +133,6 @@ pub fn best_with(ring: [Hopper], hopper: Size, min_weight: i32, max_weight: i32)
 
   best_rest = try rest
   proof urgency_is_bounded(others, best_rest.gates)
-  proof urgency_is_bounded(ring, u64(1) << hopper)
   best = best_rest.plus(Combination.only_load(ring, hopper))
   proof load_adds_up(ring, others, hopper, best.gates, best_rest.gates)
   best

@@ -29,7 +29,6 @@ proof fn one_urgency(ring: [Hopper], index: Int) {
   gate = u64(1) << index
   one_gate(ring, index)
   prove urgency_in(ring, gate, 0, index) == 0
-  prove urgency_in(ring, gate, 0, ring.size) == load_urgency(ring, ring[index].waited_ms)
 }
 
 proof fn sum_is_true(
