@@ -11,6 +11,7 @@ run_example() {
 
 run_example example
 printf 'Open hopper 0\nOpen hopper 3\nExpect 1000 mg over\n' | diff - $out/stdout
+sed -n '/^It prints:/,/^    Expect /s/^    //p' README.md | diff - $out/stdout
 run_example advice
 echo 'Top up hopper 2, for a bag with 3 of 3 samples' | diff - $out/stdout
 run_example emptying
